@@ -1,0 +1,30 @@
+// What counts as a landing.
+import ./instruments { Gauge, Readings }
+
+// The limits are in the order in which they explain a loss: a booster that's far off the mark is
+// reported as that, however fast it was falling.
+pub table Limit | gauge: Gauge | most: Int {
+  position      | :distance    | 25
+  fall_speed    | :fall_speed  | 5
+  drift         | :drift       | 3
+  tilt          | :tilt        | 5
+}
+
+pub fn Limit.is_met(self, readings: Readings) -> Bool { readings.on(@gauge) <= @most * 10 }
+
+pub fn is_touching(readings: Readings) -> Bool { readings.altitude <= 0 }
+
+pub fn is_landing(readings: Readings) -> Bool {
+  claim result == is_safe_touchdown(readings)
+
+  is_touching(readings) and Limit.all.all(limit => limit.is_met(readings))
+}
+
+// The rule again, in tenths, without the table or the gauges, so that a slip in those is caught.
+pub spec fn is_safe_touchdown(readings: Readings) -> Bool {
+  readings.altitude <= 0
+    and readings.fall_speed <= 50
+    and -30 <= readings.drift <= 30
+    and -50 <= readings.tilt <= 50
+    and -250 <= readings.offset <= 250
+}
