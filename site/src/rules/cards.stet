@@ -1,0 +1,77 @@
+// A card is one phase of a flight: something to do, and the condition that ends it.
+import ./engine { least_throttle }
+import ./instruments { Gauge, Readings }
+
+// A card's amount is an angle, a throttle or a fall speed, from `least` to `most`.
+pub table Maneuver | label: Str | unit: Str | least: Int     | most: Int | is_powered: Bool {
+  coast            | "Coast"    | ""        | 0              | 0         | false
+  lean             | "Lean"     | "°"       | 1              | 25        | false
+  burn             | "Burn"     | "%"       | least_throttle | 100       | true
+  descend          | "Descend"  | " m/s"    | 1              | 60        | true
+}
+
+// Where a powered card points the booster.
+pub table Aim   | label: Str {
+  upright       | "straight up"
+  barge         | "toward the barge"
+  against_drift | "against the drift"
+}
+
+pub table Comparison | label: Str | symbol: Str {
+  at_most            | "at most"  | "≤"
+  at_least           | "at least" | "≥"
+}
+
+// The threshold is in whole units of the gauge.
+pub data Condition { gauge: Gauge, comparison: Comparison, threshold: Int }
+  where gauge.least <= threshold <= gauge.most
+
+pub fn at_most(gauge: Gauge, threshold: Int) -> Condition {
+  Condition { gauge, comparison: :at_most, threshold }
+}
+
+pub fn at_least(gauge: Gauge, threshold: Int) -> Condition {
+  Condition { gauge, comparison: :at_least, threshold }
+}
+
+pub const touchdown = at_most(:altitude, 0)
+
+pub fn Condition.is_true_of(self, readings: Readings) -> Bool {
+  reading = readings.on(@gauge)
+  match @comparison {
+    :at_most => reading <= @threshold * 10
+    :at_least => reading >= @threshold * 10
+  }
+}
+
+pub fn Condition.describe(self) -> Text {
+  "{@gauge.label} {@comparison.symbol} {@gauge.show_whole(@threshold)}"
+}
+
+// The id only lets the editor follow a card as it's moved. A plan gives one to each card it takes.
+pub data Card { id: Int = 0, maneuver: Maneuver, amount: Int, aim: Aim, until: Condition }
+  where maneuver.least <= amount <= maneuver.most
+
+pub fn coast(until: Condition) -> Card {
+  Card { maneuver: :coast, amount: 0, aim: :upright, until }
+}
+
+pub fn lean(degrees: Int, until: Condition) -> Card {
+  Card { maneuver: :lean, amount: degrees, aim: :barge, until }
+}
+
+pub fn burn(throttle: Int, aim: Aim, until: Condition) -> Card {
+  Card { maneuver: :burn, amount: throttle, aim, until }
+}
+
+pub fn descend(speed: Int, aim: Aim, until: Condition) -> Card {
+  Card { maneuver: :descend, amount: speed, aim, until }
+}
+
+// The card that a person gets when they add one of this kind.
+pub table fresh_card(maneuver: Maneuver) -> Card {
+  :coast   => coast(at_most(:altitude, 1000))
+  :lean    => lean(15, at_most(:distance, 50))
+  :burn    => burn(100, :barge, at_most(:fall_speed, 20))
+  :descend => descend(3, :against_drift, touchdown)
+}
