@@ -37,11 +37,30 @@ pub fn at_least(gauge: Gauge, threshold: Int) -> Condition {
 pub const touchdown = at_most(:altitude, 0)
 
 pub fn Condition.is_true_of(self, readings: Readings) -> Bool {
+  claim result == holds(self, readings)
+
   reading = readings.on(@gauge)
   match @comparison {
     :at_most => reading <= @threshold * 10
     :at_least => reading >= @threshold * 10
   }
+}
+
+// What a condition means, written without `Readings.on`, so that a slip there is caught.
+pub spec fn holds(condition: Condition, readings: Readings) -> Bool {
+  tenths = match condition.gauge {
+    :altitude => readings.altitude
+    :fall_speed => readings.fall_speed
+    :braking_room => readings.braking_room
+    :distance => max(readings.offset, -readings.offset)
+    :drift => max(readings.drift, -readings.drift)
+    :tilt => max(readings.tilt, -readings.tilt)
+    :fuel => readings.fuel
+    :clock => readings.clock
+  }
+
+  excess = tenths - 10 * condition.threshold
+  if condition.comparison == :at_most { excess <= 0 } else { excess >= 0 }
 }
 
 pub fn Condition.describe(self) -> Text {

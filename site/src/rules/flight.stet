@@ -1,0 +1,133 @@
+// Flies one booster by a list of cards. The page's three rules are claims about the log that
+// results, which is all that the page ever draws.
+import ./autopilot { Command }
+import ./cards { Card, holds }
+import ./engine { Engine, Fuel }
+import ./instruments { Gauge, Readings, ticks_per_second }
+import ./landing { is_landing, is_safe_touchdown, is_touching }
+import ./physics { Descent, read_instruments }
+
+// A booster runs dry and falls long before this. It's here so that every flight plainly ends.
+pub const last_tick = Gauge.clock.most * ticks_per_second
+
+// One tick of a flight: what the instruments read, and what was then done about it.
+pub data Sample {
+  readings: Readings,
+  // The position of the card in control, which is past the end once every card has handed over.
+  phase: Size,
+  burned: Fuel = 0,
+  // Whether the card asked for thrust and got none.
+  is_refused: Bool = false,
+}
+
+// Only `fly` can make one. It has a sample for each tick, and the last is the touchdown.
+pub type Flight { pub readonly samples: List<Sample>, pub readonly has_landed: Bool }
+  where samples.size > 0
+
+pub fn fly(cards: [Card], descent: Descent) -> Flight {
+  // A phase ends at the first tick when its condition is true, and its burn ends with it.
+  claim every tick in 0..result.samples.size { is_handed_over_on_time(cards, result.samples, tick) }
+  claim every sample in result.samples { sample.burned == 0 or is_powered(cards, sample.phase) }
+
+  // The engine never burns without fuel, or exceeds its restarts.
+  claim every sample in result.samples { sample.burned <= sample.readings.fuel }
+  claim result.samples.sum(sample => sample.burned) == descent.fuel - result.touchdown().fuel
+  claim result.touchdown().fuel >= 0
+  claim ignitions(result.samples) <= descent.restarts
+
+  // A landing meets every limit at once, at the first contact.
+  claim result.has_landed == is_safe_touchdown(result.touchdown())
+  claim every tick in 0..result.end() { result.samples[tick].readings.altitude > 0 }
+
+  var body = descent.start, engine = Engine(descent.fuel, descent.restarts)
+  var samples = List<Sample>(), phase: Size = 0
+  loop {
+    invariant every tick in 0..samples.size { is_handed_over_on_time(cards, samples, tick) }
+    invariant phase == phase_before(samples, samples.size) and phase <= cards.size
+    invariant samples.sum(sample => sample.burned) == descent.fuel - engine.fuel
+    invariant ignitions(samples) == descent.restarts - engine.restarts_left
+    invariant engine.is_lit == ends_lit(samples)
+
+    readings = read_instruments(descent, body, samples.size, engine.fuel)
+    phase = hand_over(cards, phase, readings)
+    if is_touching(readings) or samples.size >= last_tick {
+      samples.push(Sample { readings, phase })
+      return Flight { samples, has_landed: is_landing(readings) }
+    }
+
+    command = if phase < cards.size {
+      autopilot.command(cards[phase], readings)
+    } else {
+      Command {}
+    }
+
+    burned = engine.run(command.throttle)
+    samples.push(Sample {
+      readings,
+      phase,
+      burned,
+      is_refused: command.throttle > 0 and burned == 0,
+    })
+
+    body.turn_toward(command.tilt)
+    body.advance(descent.wind, engine.fuel, burned)
+  }
+}
+
+// A card whose condition is already true when its turn comes hands over in the same tick.
+fn hand_over(cards: [Card], from: Size, readings: Readings) -> Size {
+  claim from <= result <= max(from, cards.size)
+  claim every ended in from..result { holds(cards[ended].until, readings) }
+  claim result >= cards.size or not holds(cards[result].until, readings)
+
+  var phase = from
+  while phase < cards.size and cards[phase].until.is_true_of(readings) { phase += 1 }
+
+  phase
+}
+
+// Control never goes back, each card that gave it up at this tick had a true condition, and the
+// card that holds it has a false one.
+spec fn is_handed_over_on_time(cards: [Card], samples: [Sample], tick: Int) -> Bool {
+  require 0 <= tick < samples.size
+
+  before = phase_before(samples, tick)
+  Sample { readings, phase, .. } = samples[tick]
+  before <= phase <= cards.size
+    and (every ended in before..phase { holds(cards[ended].until, readings) })
+    and (phase == cards.size or not holds(cards[phase].until, readings))
+}
+
+spec fn phase_before(samples: [Sample], tick: Int) -> Int {
+  require 0 <= tick <= samples.size
+
+  if tick == 0 { 0 } else { samples[tick - 1].phase }
+}
+
+spec fn is_powered(cards: [Card], phase: Size) -> Bool {
+  phase < cards.size and cards[phase].maneuver is :burn | :descend
+}
+
+// Counts the ticks that burn fuel when the tick before didn't.
+spec fn ignitions(samples: [Sample]) -> Int {
+  if samples.is_empty() { return 0 }
+  earlier = samples[..samples.size - 1]
+  ignitions(earlier) + (if ends_lit(samples) and not ends_lit(earlier) { 1 } else { 0 })
+}
+
+spec fn ends_lit(samples: [Sample]) -> Bool {
+  samples.size > 0 and samples[samples.size - 1].burned > 0
+}
+
+// The tick of the touchdown.
+pub fn Flight.end(self) -> Size { @samples.size - 1 }
+
+pub fn Flight.touchdown(self) -> Readings { @samples[@end()].readings }
+
+// A flight that's over stays as it was at touchdown.
+pub fn Flight.at(self, tick: Size) -> Sample { @samples[min(tick, @end())] }
+
+// The tick at which a card handed over, or none if the flight ended first.
+pub fn Flight.handover(self, card: Size) -> Size? {
+  @samples.find_where(sample => sample.phase > card)
+}
