@@ -6,11 +6,11 @@ import ./physics { full_acceleration, gravity }
 
 // Descend is for fine control. It takes a Burn to stop a booster that's falling fast.
 pub const most_descend_throttle = 55
-pub const most_powered_tilt = 12
+pub const most_powered_tilt = 15
 
 // Steering aims at where the booster will be in this many seconds, so that it eases off in time.
-const look_ahead = 4.0
-const degrees_per_meter = 0.4
+const look_ahead = 4.5
+const degrees_per_meter = 0.9
 const degrees_per_drift = 3.0
 
 // The defaults are what a booster does once it has run out of cards.

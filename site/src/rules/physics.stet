@@ -8,11 +8,11 @@ pub const gravity = 9.81
 const tick_seconds = 1.0 / F64(ticks_per_second)
 const dry_mass = 25_000.0
 const exhaust_speed = 2800.0
-const turn_per_tick = 1.2
+const turn_per_tick = 2.0
 
 // These are newtons for each square of the airspeed.
 const drag = 10.0
-const lift = 30.0
+const lift = 40.0
 
 // Everything that differs between one booster's descent and another's.
 pub data Descent {

@@ -1,0 +1,50 @@
+import ./cards { at_least, at_most, burn, coast, descend, lean, touchdown }
+
+fn solution(mission: Mission) -> List<Card> {
+  landing: List<Card> = [
+    lean(25, at_most(:braking_room, 0)),
+    burn(100, :barge, at_most(:fall_speed, 10)),
+    descend(4, if mission == :long_way { :barge } else { :against_drift }, touchdown),
+  ]
+  if mission == :long_way { [burn(100, :barge, at_least(:drift, 90))] + landing } else { landing }
+}
+
+test "every mission can be won, but not by its first draft" {
+  mission = each(Mission.all)
+  expect Attempt(mission, solution(mission)).score().landed == 20
+  expect Attempt(mission, mission.first_draft()).score().landed < 15
+}
+
+test "the tally counts a booster only once it's down" {
+  attempt = Attempt(:first_light, solution(:first_light))
+  expect attempt.tally_at(0) == Tally { landed: 0, lost: 0 }
+  expect attempt.tally_at(attempt.end() - 1).landed < 20
+  expect attempt.tally_at(attempt.end()) == Tally { landed: 20, lost: 0 }
+}
+
+test "an attempt that lands nothing has no fuel to spare" {
+  expect Attempt(:fumes, [coast(touchdown)]).score() == Score { landed: 0, spare_fuel: 0 }
+}
+
+test "one more landing beats any amount of fuel" {
+  expect Score { landed: 3, spare_fuel: 900 } < Score { landed: 4, spare_fuel: 0 }
+  expect Score { landed: 4, spare_fuel: 0 } < Score { landed: 4, spare_fuel: 1 }
+}
+
+test "any plan comes down before the clock runs out" (
+  mission: Mission,
+  cards: List<Card>,
+  pick: u8,
+) {
+  expect fly(cards, mission.descents()[pick % 20]).touchdown().altitude == 0
+}
+
+test "so do the plans that stay up longest" {
+  card = each(
+    burn(100, :upright, touchdown),
+    burn(40, :upright, touchdown),
+    descend(1, :upright, touchdown),
+  )
+  attempt = Attempt(each(Mission.all), [card])
+  expect attempt.boosters.all(booster => booster.flight.touchdown().altitude == 0)
+}
