@@ -1,6 +1,9 @@
 // What counts as a landing.
 import ./instruments { Gauge, Readings }
 
+// The deck runs this many meters to each side. Only its middle part counts for a landing.
+pub const deck_reach = 45
+
 // The limits are in the order in which they explain a loss: a booster that's far off the mark is
 // reported as that, however fast it was falling.
 pub table Limit | gauge: Gauge | most: Int {
