@@ -2,5 +2,16 @@
 
 @palette { color: #ffb347; gray: cool }
 
-.stage { position: relative; height: 100dvh }
-.stage canvas { position: absolute; inset: 0; width: 100%; height: 100% }
+:root {
+  --font-size: 0.875rem;
+  --spacing: 3.5px;
+  --landed: #5eeaa0;
+  --lost: #ff7a7a;
+  --night: #0a0f1d;
+  --panel: #141b2e;
+  --rule: #252f49;
+}
+
+body { background: var(--night) }
+
+.app { display: grid; grid-template: "stage" minmax(0, 1fr); height: 100dvh }

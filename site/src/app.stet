@@ -1,7 +1,5 @@
-import ./sky/sky { Sky }
+import ./stage { Stage }
 
 view Page() {
-  <main class="app dark">
-    <section class="stage"><Sky/></section>
-  </main>
+  <main class="app dark"><Stage/></main>
 }

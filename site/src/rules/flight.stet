@@ -2,7 +2,7 @@
 // results, which is all that the page ever draws.
 import ./autopilot { Command }
 import ./cards { Card, holds }
-import ./engine { Engine, Fuel }
+import ./engine { Engine, Fuel, fuel_per_percent }
 import ./instruments { Gauge, Readings, ticks_per_second }
 import ./landing { is_landing, is_safe_touchdown, is_touching }
 import ./physics { Descent, read_instruments }
@@ -19,6 +19,8 @@ pub data Sample {
   // Whether the card asked for thrust and got none.
   is_refused: Bool = false,
 }
+
+pub fn Sample.throttle(self) -> Int { @burned / fuel_per_percent }
 
 // Only `fly` can make one. It has a sample for each tick, and the last is the touchdown.
 pub type Flight { pub readonly samples: List<Sample>, pub readonly has_landed: Bool }
@@ -130,4 +132,19 @@ pub fn Flight.at(self, tick: Size) -> Sample { @samples[min(tick, @end())] }
 // The tick at which a card handed over, or none if the flight ended first.
 pub fn Flight.handover(self, card: Size) -> Size? {
   @samples.find_where(sample => sample.phase > card)
+}
+
+// The ticks for which one card was in control. A card that was passed over has none.
+pub data Stretch { key phase: Size, from: Size, to: Size }
+
+pub fn Flight.stretches(self) -> List<Stretch> {
+  var stretches = List<Stretch>(), from: Size = 0
+  for tick in 1..=@end() {
+    if tick == @end() or @samples[tick].phase != @samples[from].phase {
+      stretches.push(Stretch { phase: @samples[from].phase, from, to: tick })
+      from = tick
+    }
+  }
+
+  stretches
 }

@@ -10,7 +10,7 @@ pub const fleet_size = 20
 // Winds run from `wind` to the left to as much to the right. Fuel loads are in kilograms.
 pub table Mission | title: Str | wind: F64 | swell: F64 | least_fuel: Int | most_fuel: Int
     | restarts: Restarts {
-  first_light | "First light"   | 9.0  | 0.6 | 4800 | 5600 | 3
+  first_light | "First light"   | 12.0 | 0.6 | 4800 | 5600 | 3
   crosswind   | "Crosswind"     | 17.0 | 1.2 | 3600 | 6000 | 2
   fumes       | "On fumes"      | 7.0  | 0.9 | 2450 | 2900 | 1
   long_way    | "Long way home" | 8.0  | 0.9 | 6800 | 7600 | 2
@@ -37,8 +37,8 @@ table entry(mission: Mission) -> Body {
 pub fn Mission.first_draft(self) -> List<Card> {
   match self {
     :first_light => [
-      coast(at_most(:altitude, 2200)),
-      lean(20, at_most(:altitude, 625)),
+      coast(at_most(:altitude, 1300)),
+      lean(20, at_most(:altitude, 660)),
       burn(100, :barge, at_most(:fall_speed, 15)),
       descend(4, :barge, touchdown),
     ]

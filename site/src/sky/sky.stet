@@ -1,22 +1,39 @@
 // The canvas, and the loop that repaints it.
 import browser
+import ../replay
 import ./barge
-import ./camera { Camera, Frame }
+import ./camera { Camera, Frame, Shot, frame_for }
+import ./fleet { Scene }
 import ./scenery
 
-pub view Sky() {
+// The camera closes most of the gap to its target in this many milliseconds.
+const camera_lag = 140.0
+
+pub view Sky(shot: Shot) {
+  var camera = Camera(Frame {}, 1.0, 1.0)
+  live target = frame_for(shot, replay.attempt, replay.tick)
+
+  fn animate(canvas: HTMLCanvasElement) {
+    pen = canvas.get_context("2d") else return
+    var last_frame = await Window.next_frame()
+    var frame = @target
+    loop {
+      now = await Window.next_frame()
+      frame = frame.toward(@target, 1.0 - ((last_frame - now) / camera_lag).exp())
+      last_frame = now
+      fit_to_screen(canvas, pen)
+      @camera = Camera(frame, F64(canvas.client_width), F64(canvas.client_height))
+      paint(pen, @camera, now / 1000.0)
+    }
+  }
+
   <canvas role="img" aria-label="The sky over the barge" on.mount={await animate(element)}></canvas>
 }
 
-fn animate(canvas: HTMLCanvasElement) {
-  pen = canvas.get_context("2d") else return
-  loop {
-    now = await Window.next_frame()
-    fit_to_screen(canvas, pen)
-    camera = Camera(Frame {}, F64(canvas.client_width), F64(canvas.client_height))
-    scenery.draw(pen, camera, :first_light, now / 1000.0)
-    barge.draw(pen, camera)
-  }
+fn paint(pen: CanvasRenderingContext2D, camera: Camera, seconds: F64) {
+  scenery.draw(pen, camera, replay.attempt.mission, seconds)
+  barge.draw(pen, camera)
+  fleet.draw(pen, Scene { attempt: replay.attempt, camera, playhead: replay.playhead })
 }
 
 // Gives the canvas a pixel for each of the screen's, while the pen goes on using CSS pixels.

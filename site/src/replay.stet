@@ -1,0 +1,50 @@
+// The attempt that's on show, and how far through it the replay is. Every flight is worked out
+// before the first frame, so the frame rate and the speed can't change what happens.
+import ./rules/attempt { Attempt }
+import ./rules/missions { Mission }
+import ./rules/instruments { ticks_per_second }
+
+// The replay runs on for this many ticks, so that the last splash can settle.
+const afterglow = 30
+
+pub const speeds = [1, 3, 8]
+
+pub var attempt = Attempt(:first_light, Mission.first_light.first_draft())
+pub var speed = 3
+pub var is_playing = true
+
+// This is in ticks, and lies between two while the replay is running.
+pub var playhead = 0.0
+
+pub live tick: Size = @playhead.floor().to_int_clamped(0, @length)
+pub live length = @attempt.end() + afterglow
+pub live clock = min(@tick, @attempt.end())
+pub live tally = @attempt.tally_at(@tick)
+pub live is_over = @tick >= @attempt.end()
+
+pub fn set_speed(times: Int) { @speed = times }
+
+pub fn play_or_pause() {
+  if @tick >= @length { @playhead = 0.0 }
+  @is_playing = not @is_playing
+}
+
+pub fn go_to(to: Int) {
+  @playhead = F64(to.clamp(0, @length))
+  @is_playing = false
+}
+
+task play {
+  run while @is_playing
+
+  var last_frame = await Window.next_frame()
+  while @tick < @length {
+    now = await Window.next_frame()
+
+    // A hidden tab gets no frames, so a long gap counts as a short one.
+    @playhead += min(now - last_frame, 250.0) / 1000.0 * F64(@speed * ticks_per_second)
+    last_frame = now
+  }
+
+  go_to(@length)
+}

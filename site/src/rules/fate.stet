@@ -1,0 +1,29 @@
+// How a flight ended, in words.
+import ./flight { Flight }
+import ./landing { Limit, deck_reach }
+
+pub table Fate | label: Str {
+  landed       | "Landed"
+  splashed     | "In the sea"
+  off_the_mark | "Off the mark"
+  too_fast     | "Too fast"
+  skidded      | "Skidded"
+  tipped       | "Tipped over"
+}
+
+pub fn fate_of(flight: Flight) -> Fate {
+  claim (result == :landed) == flight.has_landed
+
+  if flight.has_landed { return :landed }
+  if flight.touchdown().on(:distance) > deck_reach * 10 { return :splashed }
+
+  // A flight that breaks no limit and isn't a landing ran out of time, and is given up to the sea.
+  broken =
+    Limit.all.first_where(limit => not limit.is_met(flight.touchdown())) else return :splashed
+  match broken {
+    :position => :off_the_mark
+    :fall_speed => :too_fast
+    :drift => :skidded
+    :tilt => :tipped
+  }
+}

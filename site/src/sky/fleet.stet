@@ -1,0 +1,76 @@
+// The twenty boosters and their trails, at one moment of a replay.
+import browser
+import ../colors
+import ../rules/attempt { Attempt, Booster }
+import ../rules/fate { fate_of }
+import ../rules/flight { Flight }
+import ../rules/instruments { from_tenths }
+import ./camera { Camera, Point, mix }
+import ./endings
+import ./rocket { Pose }
+import ./shapes { Pen, scatter }
+
+const ticks_to_settle = 30.0
+
+// `playhead` is in ticks.
+pub data Scene { attempt: read Attempt, camera: Camera, playhead: F64 }
+
+pub fn Scene.tick(self) -> Size { @playhead.floor().to_int_clamped(0) }
+
+pub fn draw(pen: Pen, scene: Scene) {
+  pen.global_alpha = 0.5
+  pen.line_width = 1.2
+  for booster in scene.attempt.boosters { draw_trail(pen, scene, booster.flight) }
+
+  pen.global_alpha = 0.62
+  for booster in scene.attempt.boosters { draw_booster(pen, scene, booster) }
+
+  pen.global_alpha = 1
+}
+
+// Each stretch of a trail has the color of the card that flew it.
+fn draw_trail(pen: Pen, scene: Scene, flight: Flight) {
+  for stretch in flight.stretches() {
+    pen.stroke_style = colors.of_phase(scene.attempt.cards, stretch.phase)
+    pen.begin_path()
+    for tick in stretch.from..=min(stretch.to, scene.tick()) {
+      point = scene.camera.place(flight.samples[tick].readings)
+      pen.line_to(point.x, point.y)
+    }
+
+    pen.stroke()
+  }
+}
+
+fn draw_booster(pen: Pen, scene: Scene, booster: Booster) {
+  pose = scene.pose_of(booster)
+  if booster.is_down_at(scene.tick()) {
+    age = min((scene.playhead - F64(booster.flight.end())) / ticks_to_settle, 1.0)
+    endings.draw(pen, fate_of(booster.flight), pose, age)
+    return
+  }
+
+  // A flame stops at the deck.
+  pen.save()
+  pen.begin_path()
+  pen.rect(0, 0, scene.camera.width, scene.camera.deck.y)
+  pen.clip()
+  rocket.draw(pen, pose)
+  pen.restore()
+}
+
+// A booster glides between one tick's place and the next.
+pub fn Scene.pose_of(self, booster: Booster) -> Pose {
+  now = booster.flight.at(@tick())
+  next = booster.flight.at(@tick() + 1).readings
+  share = @playhead - @playhead.floor()
+  (from, to) = (@camera.place(now.readings), @camera.place(next))
+  flicker = 0.9 + 0.2 * scatter(@tick(), booster.number)
+  Pose {
+    feet: Point { x: mix(from.x, to.x, share), y: mix(from.y, to.y, share) },
+    scale: @camera.sprite_scale(),
+    tilt: mix(from_tenths(now.readings.tilt), from_tenths(next.tilt), share),
+    thrust: F64(now.throttle()) / 100.0 * flicker,
+    legs: ((220.0 - from_tenths(now.readings.altitude)) / 120.0).clamp(0.0, 1.0),
+  }
+}

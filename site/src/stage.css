@@ -1,0 +1,21 @@
+.stage { grid-area: stage; display: grid; grid-template: minmax(0, 1fr) auto / minmax(0, 1fr) }
+.window { position: relative; overflow: hidden }
+.window :global(canvas) { position: absolute; inset: 0; width: 100%; height: 100% }
+
+.scoreboard {
+  position: absolute;
+  inset: 0.75rem auto auto 1rem;
+  color: white;
+  font-variant-numeric: tabular-nums;
+  pointer-events: none;
+}
+.scoreboard p { margin: 0 }
+.scoreboard strong { font-size: 2.25rem; line-height: 1.1 }
+.scoreboard.won .landed { color: var(--landed) }
+.others { font-size: 0.8125rem; opacity: 0.8 }
+.shots { position: absolute; inset: 0.875rem 0.75rem auto auto }
+
+.transport { display: flex; align-items: center; gap: 0.375rem; padding: 0.5rem 0.75rem }
+.transport input { flex: 1; min-width: 0 }
+.transport .segmented { flex: none }
+.clock { min-width: 3.25rem; text-align: end; white-space: nowrap; font-variant-numeric: tabular-nums }

@@ -1,0 +1,71 @@
+// The sky, with its scoreboard and the replay's controls.
+import icons { Icon }
+import ./replay
+import ./rules/instruments { Gauge }
+import ./rules/missions { fleet_size }
+import ./sky/camera { Shot }
+import ./sky/sky { Sky }
+
+pub view Stage() {
+  var shot = Shot.follow
+
+  <section class="stage" aria-label="Replay">
+    <div class="window">
+      <Sky shot={@shot}/>
+      <Scoreboard/>
+      <div class="segmented shots" role="group" aria-label="Camera">
+        for choice in Shot.all {
+          <button class="small" aria-pressed={choice == @shot} on.click={@shot = choice}>
+            {choice.label}
+          </button>
+        }
+      </div>
+    </div>
+    <Transport/>
+  </section>
+}
+
+view Scoreboard() {
+  <div class="scoreboard" class.won={replay.tally.landed == fleet_size}>
+    <p class="landed"><strong>{replay.tally.landed}</strong>" of {fleet_size} landed"</p>
+    <p class="others">
+      "{replay.tally.lost} lost, {fleet_size - replay.tally.landed - replay.tally.lost} in the air"
+    </p>
+  </div>
+}
+
+view Transport() {
+  <div class="transport">
+    <button
+      class="icon ghost"
+      aria-label={if replay.is_playing { "Pause" } else { "Play" }}
+      on.click={replay.play_or_pause()}
+    >
+      <Icon name={if replay.is_playing { icons.pause } else { icons.play }}/>
+    </button>
+    <button class="icon ghost" aria-label="Skip to the end" on.click={replay.go_to(replay.length)}>
+      <Icon name={icons.skip_forward}/>
+    </button>
+    <input
+      type="range"
+      aria-label="Flight time"
+      aria-valuetext={Gauge.clock.show(replay.clock)}
+      min="0"
+      max={replay.length}
+      value={replay.tick}
+      on.input={replay.go_to(value)}
+    />
+    <span class="clock">{Gauge.clock.show(replay.clock)}</span>
+    <div class="segmented" role="group" aria-label="Replay speed">
+      for speed in replay.speeds {
+        <button
+          class="small"
+          aria-pressed={speed == replay.speed}
+          on.click={replay.set_speed(speed)}
+        >
+          "{speed}×"
+        </button>
+      }
+    </div>
+  </div>
+}
