@@ -14,4 +14,21 @@
 
 body { background: var(--night) }
 
-.app { display: grid; grid-template: "stage" minmax(0, 1fr); height: 100dvh }
+h2 { margin: 0; font-size: 1rem }
+
+.app {
+  --background: var(--night);
+  --card: var(--panel);
+  --popover: var(--panel);
+  --muted: #1d263e;
+  --secondary: #1d263e;
+  --accent: #232d49;
+  --border: var(--rule);
+  --input: #566285;
+  --muted-foreground: #a3aec7;
+
+  display: grid;
+  grid-template: "editor stage" minmax(0, 1fr) / 23.5rem minmax(0, 1fr);
+  height: 100dvh;
+  background: var(--night);
+}

@@ -1,5 +1,11 @@
+import widgets/toasts
+import ./editor { Editor }
 import ./stage { Stage }
 
 view Page() {
-  <main class="app dark"><Stage/></main>
+  <main class="app dark">
+    <Stage/>
+    <Editor/>
+    <toasts.ToastList/>
+  </main>
 }

@@ -10,3 +10,17 @@ pub fn open_page(address: Str = "/") -> BrowserTab {
 }
 
 pub fn text_of(tab: BrowserTab, selector: Str) -> Text { tab.texts(css(selector)).join(" | ") }
+
+pub fn headings(tab: BrowserTab) -> Text { text_of(tab, ".phase h3") }
+
+pub fn enter(tab: BrowserTab, field: Str, text: Str) {
+  tab.type(field, text)
+  tab.press("enter")
+}
+
+// Flies the plan as it now stands, and returns how many boosters landed.
+pub fn fly_to_the_end(tab: BrowserTab) -> Text {
+  tab.click(css(".fly"))
+  tab.click("Skip to the end")
+  text_of(tab, ".scoreboard strong")
+}

@@ -1,6 +1,7 @@
 // The attempt that's on show, and how far through it the replay is. Every flight is worked out
 // before the first frame, so the frame rate and the speed can't change what happens.
 import ./rules/attempt { Attempt }
+import ./rules/cards { Card }
 import ./rules/missions { Mission }
 import ./rules/instruments { ticks_per_second }
 
@@ -21,6 +22,12 @@ pub live length = @attempt.end() + afterglow
 pub live clock = min(@tick, @attempt.end())
 pub live tally = @attempt.tally_at(@tick)
 pub live is_over = @tick >= @attempt.end()
+
+pub fn start(mission: Mission, cards: [Card]) {
+  @attempt = Attempt(mission, cards)
+  @playhead = 0.0
+  @is_playing = true
+}
 
 pub fn set_speed(times: Int) { @speed = times }
 

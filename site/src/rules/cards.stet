@@ -67,8 +67,7 @@ pub fn Condition.describe(self) -> Text {
   "{@gauge.label} {@comparison.symbol} {@gauge.show_whole(@threshold)}"
 }
 
-// The id only lets the editor follow a card as it's moved. A plan gives one to each card it takes.
-pub data Card { id: Int = 0, maneuver: Maneuver, amount: Int, aim: Aim, until: Condition }
+pub data Card { maneuver: Maneuver, amount: Int, aim: Aim, until: Condition }
   where maneuver.least <= amount <= maneuver.most
 
 pub fn coast(until: Condition) -> Card {
@@ -87,10 +86,15 @@ pub fn descend(speed: Int, aim: Aim, until: Condition) -> Card {
   Card { maneuver: :descend, amount: speed, aim, until }
 }
 
+// The condition that a person gets when they pick this gauge. Only the clock counts up.
+pub fn fresh_condition(gauge: Gauge) -> Condition {
+  if gauge == :clock { at_least(gauge, gauge.usual) } else { at_most(gauge, gauge.usual) }
+}
+
 // The card that a person gets when they add one of this kind.
 pub table fresh_card(maneuver: Maneuver) -> Card {
   :coast   => coast(at_most(:altitude, 1000))
   :lean    => lean(15, at_most(:distance, 50))
   :burn    => burn(100, :barge, at_most(:fall_speed, 20))
-  :descend => descend(3, :against_drift, touchdown)
+  :descend => descend(12, :barge, at_most(:altitude, 20))
 }

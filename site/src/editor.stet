@@ -1,0 +1,61 @@
+// The list of cards, and the buttons that add to it and fly it.
+import icons { Icon }
+import extra/sortable { Sortable }
+import ./card_form { CardForm }
+import ./colors
+import ./desk
+import ./rules/cards { Maneuver, touchdown }
+import ./rules/plan { most_cards }
+
+pub view Editor() {
+  <section class="editor" aria-label="Flight plan">
+    <header><h2>"Flight plan"</h2></header>
+    <div class="cards" tabindex="-1">
+      <Sortable
+        items={desk.plan.rows}
+        id={row => row.id}
+        name={row => Text(row.card.maneuver.label)}
+        label="Cards"
+        by_handle_only
+        on.move={desk.move_card(value.from.index, value.to.index)}
+      >
+        view row(row) {
+          position = desk.plan.position(row.id) else return
+          <CardForm
+            card={row.card}
+            position={position}
+            on.edit={desk.set_card(row.id, value)}
+            on.remove={desk.remove_card(row.id)}
+          />
+        }
+      </Sortable>
+      if desk.plan.rows.is_empty() {
+        <p class="note">"With no cards, the boosters just fall. Add one below."</p>
+      } else if not desk.plan.rows.any(row => row.card.until == touchdown) {
+        <p class="note">"When the last card hands over, the engine shuts down."</p>
+      }
+      if desk.plan.is_full() {
+        <p class="note">"A plan holds at most {most_cards} cards."</p>
+      }
+    </div>
+    <footer>
+      <div class="new-cards" role="group" aria-label="Add a card">
+        for maneuver in Maneuver.all {
+          <button
+            class="small"
+            style.color={colors.of_maneuver(maneuver)}
+            aria-label="Add {maneuver.label}"
+            disabled={desk.plan.is_full()}
+            on.click={desk.add_card(maneuver)}
+          >
+            "+ {maneuver.label}"
+          </button>
+        }
+      </div>
+      <button class="fly" class.primary={not desk.is_flown} on.click={desk.fly()}>
+        <Icon name={icons.rocket}/>
+        if desk.is_flown { "Fly it again" } else { "Fly the new plan" }
+      </button>
+    </footer>
+  </section>
+}

@@ -1,0 +1,66 @@
+import test_tabs
+import ./helpers { enter, fly_to_the_end, headings, open_page, text_of }
+
+with test_tabs
+
+test "leaning earlier lands all twenty, even if Fly is clicked straight from the field" {
+  tab = open_page()
+  tab.type("Card 1 threshold", "2400")
+  expect fly_to_the_end(tab) == "20"
+}
+
+test "a change isn't flown until it's asked for" {
+  tab = open_page()
+  tab.click("Skip to the end")
+  tab.type("Card 3 throttle", "25")
+  expect tab.is_visible("25%") and tab.is_visible("Fly the new plan")
+  expect text_of(tab, ".scoreboard strong") == "11"
+  expect fly_to_the_end(tab) == "0" and tab.is_visible("Fly it again")
+}
+
+test "the card that's in control says how many boosters are on it" {
+  tab = open_page()
+  expect text_of(tab, ".active h3, .flying") == "1. Coast | 20 flying"
+  tab.type("Flight time", "170")
+  expect text_of(tab, ".active h3, .flying") == "3. Burn | 20 flying"
+
+  // Once the cards have changed, they no longer describe the replay.
+  tab.click("Remove card 1")
+  expect text_of(tab, ".flying") == ""
+}
+
+test "a new gauge brings a threshold and a comparison that suit it" {
+  tab = open_page()
+  tab.type("Card 1 gauge", "clock")
+  expect tab.value("Card 1 comparison") == "at_least" and tab.value("Card 1 threshold") == "10"
+}
+
+test "a threshold that's off the gauge is brought back onto it, and a blank one is ignored" {
+  tab = open_page()
+  enter(tab, "Card 1 threshold", "")
+  expect fly_to_the_end(tab) == "11" and tab.value("Card 1 threshold") == "1300"
+  enter(tab, "Card 1 threshold", "99999")
+  expect tab.value("Card 1 threshold") == "5000"
+  expect tab.is_visible("The altitude gauge runs from 0 to 5,000 m.")
+}
+
+test "cards can be moved with the keyboard" {
+  tab = open_page()
+  tab.focus(test_tabs.css(".cards li:first-child > button"))
+  for key in ["space", "down", "space"] { tab.press(key) }
+
+  expect headings(tab) == "1. Lean | 2. Coast | 3. Burn | 4. Descend"
+  expect tab.value("Card 2 threshold") == "1300"
+}
+
+test "a plan can be emptied, flown, and filled to its limit" {
+  tab = open_page()
+  for _ in 0..4 { tab.click("Remove card 1") }
+
+  expect text_of(tab, ".editor .note") == "With no cards, the boosters just fall. Add one below."
+  expect fly_to_the_end(tab) == "0"
+  for _ in 0..8 { tab.click("Add Burn") }
+
+  expect tab.is_disabled("Add Coast") and tab.is_visible("A plan holds at most 8 cards.")
+  expect tab.is_visible("When the last card hands over, the engine shuts down.")
+}
