@@ -15,8 +15,11 @@
 body { background: var(--night) }
 
 h2 { margin: 0; font-size: 1rem }
+.good { color: var(--landed) }
+.bad { color: var(--lost) }
 
-.app {
+:root, .app {
+  color-scheme: dark;
   --background: var(--night);
   --card: var(--panel);
   --popover: var(--panel);
@@ -26,9 +29,11 @@ h2 { margin: 0; font-size: 1rem }
   --border: var(--rule);
   --input: #566285;
   --muted-foreground: #a3aec7;
+}
 
+.app {
   display: grid;
-  grid-template: "editor stage" minmax(0, 1fr) / 23.5rem minmax(0, 1fr);
+  grid-template: "editor stage debrief" minmax(0, 1fr) / 22.5rem minmax(0, 1fr) 23rem;
   height: 100dvh;
   background: var(--night);
 }

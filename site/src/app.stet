@@ -1,4 +1,5 @@
 import widgets/toasts
+import ./debrief { Debrief }
 import ./editor { Editor }
 import ./stage { Stage }
 
@@ -6,6 +7,7 @@ view Page() {
   <main class="app dark">
     <Stage/>
     <Editor/>
+    <Debrief/>
     <toasts.ToastList/>
   </main>
 }

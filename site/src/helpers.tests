@@ -24,3 +24,11 @@ pub fn fly_to_the_end(tab: BrowserTab) -> Text {
   tab.click("Skip to the end")
   text_of(tab, ".scoreboard strong")
 }
+
+// Opens the page with the first draft already flown, and the camera at rest.
+pub fn open_at_the_end() -> BrowserTab {
+  tab = open_page()
+  tab.click("Skip to the end")
+  test_tabs.wait(2s)
+  tab
+}

@@ -2,7 +2,7 @@
 // before the first frame, so the frame rate and the speed can't change what happens.
 import ./rules/attempt { Attempt }
 import ./rules/cards { Card }
-import ./rules/missions { Mission }
+import ./rules/missions { Mission, fleet_size }
 import ./rules/instruments { ticks_per_second }
 
 // The replay runs on for this many ticks, so that the last splash can settle.
@@ -13,6 +13,9 @@ pub const speeds = [1, 3, 8]
 pub var attempt = Attempt(:first_light, Mission.first_light.first_draft())
 pub var speed = 3
 pub var is_playing = true
+
+// The number of the booster whose debrief is open.
+pub var selected: Int? = none
 
 // This is in ticks, and lies between two while the replay is running.
 pub var playhead = 0.0
@@ -25,8 +28,20 @@ pub live is_over = @tick >= @attempt.end()
 
 pub fn start(mission: Mission, cards: [Card]) {
   @attempt = Attempt(mission, cards)
+  @selected = none
   @playhead = 0.0
   @is_playing = true
+}
+
+pub fn select(number: Int?) { @selected = number }
+
+// Steps forward or back through the fleet, and wraps around.
+pub fn select_next(step: Int) {
+  @selected = if @selected is some(number) {
+    (number - 1 + step).floor_mod(fleet_size) + 1
+  } else {
+    1
+  }
 }
 
 pub fn set_speed(times: Int) { @speed = times }

@@ -1,6 +1,7 @@
 .stage { grid-area: stage; display: grid; grid-template: minmax(0, 1fr) auto / minmax(0, 1fr) }
 .window { position: relative; overflow: hidden }
 .window :global(canvas) { position: absolute; inset: 0; width: 100%; height: 100% }
+.window :global(.pointing) { cursor: pointer }
 
 .scoreboard {
   position: absolute;

@@ -13,19 +13,22 @@ import ./shapes { Pen, scatter }
 const ticks_to_settle = 30.0
 
 // `playhead` is in ticks.
-pub data Scene { attempt: read Attempt, camera: Camera, playhead: F64 }
+pub data Scene { attempt: read Attempt, camera: Camera, playhead: F64, selected: Int? = none }
 
 pub fn Scene.tick(self) -> Size { @playhead.floor().to_int_clamped(0) }
 
+// The boosters are ghosts, apart from the selected one, which is solid and in front.
 pub fn draw(pen: Pen, scene: Scene) {
-  pen.global_alpha = 0.5
+  pen.global_alpha = if scene.selected is none { 0.62 } else { 0.22 }
   pen.line_width = 1.2
   for booster in scene.attempt.boosters { draw_trail(pen, scene, booster.flight) }
-
-  pen.global_alpha = 0.62
   for booster in scene.attempt.boosters { draw_booster(pen, scene, booster) }
 
   pen.global_alpha = 1
+  number = scene.selected else return
+  pen.line_width = 3
+  draw_trail(pen, scene, scene.attempt.booster(number).flight)
+  draw_booster(pen, scene, scene.attempt.booster(number))
 }
 
 // Each stretch of a trail has the color of the card that flew it.

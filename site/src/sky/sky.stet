@@ -1,8 +1,10 @@
 // The canvas, and the loop that repaints it.
 import browser
 import ../replay
+import ../rules/attempt { Attempt }
 import ./barge
-import ./camera { Camera, Frame, Shot, frame_for }
+import ./buoys
+import ./camera { Camera, Frame, Point, Shot, frame_for }
 import ./fleet { Scene }
 import ./scenery
 
@@ -11,6 +13,7 @@ const camera_lag = 140.0
 
 pub view Sky(shot: Shot) {
   var camera = Camera(Frame {}, 1.0, 1.0)
+  var is_pointing = false
   live target = frame_for(shot, replay.attempt, replay.tick)
 
   fn animate(canvas: HTMLCanvasElement) {
@@ -23,17 +26,33 @@ pub view Sky(shot: Shot) {
       last_frame = now
       fit_to_screen(canvas, pen)
       @camera = Camera(frame, F64(canvas.client_width), F64(canvas.client_height))
-      paint(pen, @camera, now / 1000.0)
+      paint(pen, scene_of(replay.attempt, @camera), now / 1000.0)
     }
   }
 
-  <canvas role="img" aria-label="The sky over the barge" on.mount={await animate(element)}></canvas>
+  fn booster_under(event: PointerEvent) -> Int? {
+    buoys.booster_at(scene_of(replay.attempt, @camera), Point { x: event.x, y: event.y })
+  }
+
+  <canvas
+    role="img"
+    aria-label="The sky over the barge"
+    class.pointing={@is_pointing}
+    on.mount={await animate(element)}
+    on.pointermove={@is_pointing = booster_under(event) is not none}
+    on.click={replay.select(booster_under(event))}
+  ></canvas>
 }
 
-fn paint(pen: CanvasRenderingContext2D, camera: Camera, seconds: F64) {
-  scenery.draw(pen, camera, replay.attempt.mission, seconds)
-  barge.draw(pen, camera)
-  fleet.draw(pen, Scene { attempt: replay.attempt, camera, playhead: replay.playhead })
+fn scene_of(attempt: Attempt, camera: Camera) -> Scene {
+  Scene { attempt, camera, playhead: replay.playhead, selected: replay.selected }
+}
+
+fn paint(pen: CanvasRenderingContext2D, scene: Scene, seconds: F64) {
+  scenery.draw(pen, scene.camera, scene.attempt.mission, seconds)
+  barge.draw(pen, scene.camera)
+  fleet.draw(pen, scene)
+  buoys.draw(pen, scene)
 }
 
 // Gives the canvas a pixel for each of the screen's, while the pen goes on using CSS pixels.

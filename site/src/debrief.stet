@@ -1,0 +1,14 @@
+// The panel beside the sky, which shows the whole fleet until a booster is selected.
+import ./replay
+import ./report { Report }
+import ./roster { Roster }
+
+pub view Debrief() {
+  <section class="debrief" id="debrief" aria-label="Debrief" tabindex="-1">
+    if replay.selected is some(number) {
+      <Report booster={replay.attempt.booster(number)}/>
+    } else {
+      <Roster/>
+    }
+  </section>
+}

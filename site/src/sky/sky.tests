@@ -1,0 +1,63 @@
+// The canvas is 712 pixels wide here. The first draft's splashes run from 184.4 m left of the barge
+// (booster 9) to 148.5 m right of it (booster 6). With their margins, that makes 1.608 pixels to
+// the meter, and puts the middle of the deck at 388.
+import test_tabs { BrowserTab, css, wait }
+import ../helpers { open_at_the_end, open_page, text_of }
+
+with test_tabs
+
+fn deck_y(tab: BrowserTab) -> F64 { tab.bounding_box(css("canvas")).height - 104.0 }
+
+fn color_at(tab: BrowserTab, x: F64, above_deck: F64) -> (Int, Int, Int) {
+  color = tab.color_at(css("canvas"), x, deck_y(tab) - above_deck)
+  (color.r, color.g, color.b)
+}
+
+fn click_at(tab: BrowserTab, x: F64, above_deck: F64) {
+  tab.point_at(css("canvas"), x, deck_y(tab) - above_deck)
+  tab.pointer_down()
+  tab.pointer_up()
+}
+
+test "a click on a splash or a buoy opens its debrief, and one on empty sky closes it" {
+  tab = open_at_the_end()
+  click_at(tab, 627.0, -6.0)
+  expect text_of(tab, ".debrief h2") == "Booster 6: In the sea"
+  click_at(tab, 28.0, -82.0)
+  expect text_of(tab, ".debrief h2") == "Booster 9: In the sea"
+  click_at(tab, 100.0, 400.0)
+  expect tab.count(css(".limits")) == 0
+}
+
+test "the buoys show the landings and the losses, in their order along the sea" {
+  tab = open_at_the_end()
+  buoys = List.filled_by(20, rank => match color_at(tab, 28.25 + 34.5 * F64(rank), -89.0) {
+    (94, 234, 160) => "o"
+    (10, 15, 29) => "x"
+    else => "?"
+  })
+
+  expect buoys.join("") == "xxxxoooooooooooxxxxx"
+}
+
+test "the yellow stripe covers the 25 m in which a landing counts" {
+  tab = open_page()
+  tab.click("Pause")
+  tab.click("Deck")
+  wait(3s)
+
+  // The close-up has 5.086 pixels to the meter, so the stripe runs from 229 to 483.
+  stripe = [226.0, 231.0, 481.0, 486.0].map(x => color_at(tab, x, -3.0) == (255, 210, 63))
+  expect stripe == [false, true, true, false]
+}
+
+test "the selected booster stands solid where it landed" {
+  tab = open_at_the_end()
+  tab.click("Deck")
+  tab.click("Booster 2: Landed")
+  wait(2s)
+
+  // Its middle is 3.7 m right of the deck's, and this is 25 m up its side.
+  expect color_at(tab, 356.0 + 4.2 * 5.086, 127.0) == (244, 247, 255)
+  expect color_at(tab, 356.0 - 3.2 * 5.086, 127.0) != (244, 247, 255)
+}
