@@ -1,0 +1,102 @@
+// Finds the handover that lost a booster. It doesn't guess from the wreck. It flies the same
+// descent again, with one card's threshold moved at a time, and sees which change lands it.
+import ./attempt { Attempt, Booster }
+import ./cards { Card, Condition }
+import ./flight { Flight, fly, last_tick }
+import ./landing { Limit }
+import ./physics { Descent }
+
+// A change that doesn't land the booster is worth reporting if it cuts the miss to this share.
+const worthwhile_miss = 0.7
+
+pub type Timing = early | late
+
+// A descent that was flown again, with this condition on one of the cards.
+pub data Rerun { card: Size, until: Condition, flight: Flight }
+
+// `timing` is what was wrong with the real handover, and `fleet_landed` is how many of the twenty
+// land with the rerun's condition.
+pub data Blame { rerun: Rerun, timing: Timing, fleet_landed: Int }
+
+// Returns none for a booster that landed, or if no change that was tried helps much.
+pub fn diagnose(attempt: Attempt, booster: Booster) -> Blame? {
+  claim if booster.flight.has_landed { result is none }
+
+  if booster.flight.has_landed { return none }
+  var suspects = List<Blame>()
+  for card in 0..attempt.cards.size {
+    for direction in [-1, 1] {
+      rerun = best_rerun(attempt.cards, booster, card, direction)
+      if miss(rerun.flight) > miss(booster.flight) * worthwhile_miss { continue }
+      timing = timing_of(booster.flight.handover(card), rerun.flight.handover(card)) else continue
+      fleet = Attempt(attempt.mission, with_condition(attempt.cards, card, rerun.until))
+      suspects.push(Blame { rerun, timing, fleet_landed: fleet.score().landed })
+    }
+  }
+
+  // If several changes would save this booster, the one that does most for the fleet is named.
+  suspects.min_by(blame => (miss(blame.rerun.flight), -blame.fleet_landed))
+}
+
+// A handover that never came counts as later than any that did.
+fn timing_of(actual: Size?, better: Size?) -> Timing? {
+  (was, should_be) = (actual else (last_tick + 1), better else (last_tick + 1))
+  if was < should_be { :early } else if was > should_be { :late } else { none }
+}
+
+// A sweep's long strides can step over a narrow window, so this looks again on both sides of the
+// best threshold that the first sweep found.
+fn best_rerun(cards: [Card], booster: Booster, card: Size, direction: Int) -> Rerun {
+  as_flown = Rerun { card, until: cards[card].until, flight: booster.flight }
+  rough = sweep(cards, booster.descent, as_flown, direction)
+  if rough.until == cards[card].until { return rough }
+  sweep(cards, booster.descent, sweep(cards, booster.descent, rough, -direction), direction)
+}
+
+// The smallest move of a threshold that lands the booster, or else the one that gets nearest.
+fn sweep(cards: [Card], descent: Descent, start: Rerun, direction: Int) -> Rerun {
+  var best = start
+  for until in nudged(start.until, direction) {
+    if best.flight.has_landed { break }
+    flight = fly(with_condition(cards, start.card, until), descent)
+    if miss(flight) < miss(best.flight) { best = Rerun { card: start.card, until, flight } }
+  }
+
+  best
+}
+
+// Moves a threshold to the end of its gauge, by round numbers that get further and further apart.
+fn nudged(condition: Condition, direction: Int) -> List<Condition> {
+  gauge = condition.gauge
+  var conditions = List<Condition>(), threshold = condition.threshold
+  while threshold != (if direction < 0 { gauge.least } else { gauge.most }) {
+    step = step_after((threshold - condition.threshold).abs())
+    threshold = (threshold + direction * step).clamp(gauge.least, gauge.most)
+    conditions.push(Condition { ..condition, threshold })
+  }
+
+  conditions
+}
+
+table step_after(moved: Int) -> Int {
+  0..=4     => 1
+  5..=29    => 5
+  30..=99   => 10
+  100..=299 => 25
+  300..=999 => 100
+  else      => 500
+}
+
+fn with_condition(cards: [Card], card: Size, until: Condition) -> List<Card> {
+  var changed: List<Card> = cards
+  changed[card].until = until
+  changed
+}
+
+// How far a touchdown was outside the limits, which is 0 for a landing. The logarithm stops a
+// distance of kilometers from drowning out the other three.
+fn miss(flight: Flight) -> F64 {
+  Limit.all.sum(limit => {
+    max(F64(flight.touchdown().on(limit.gauge)) / F64(limit.most * 10), 1.0).ln()
+  })
+}
