@@ -5,6 +5,7 @@ import ./rules/attempt { Booster }
 import ./rules/fate { fate_of }
 import ./rules/instruments { Gauge, Readings }
 import ./rules/landing { Limit }
+import ./traces { Traces }
 import ./wording
 
 pub view Report(booster: Booster) {
@@ -35,6 +36,7 @@ pub view Report(booster: Booster) {
     "Wind {wording.wind(descent.wind)} m/s · Fuel {Gauge.fuel.show_whole(descent.fuel / 10)} · Swell {descent.swell.to_fixed(1)} m"
   </p>
   <Limits touchdown={booster.flight.touchdown()}/>
+  <Traces cards={replay.attempt.cards} flight={booster.flight}/>
 }
 
 view Limits(touchdown: Readings) {

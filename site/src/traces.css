@@ -1,0 +1,19 @@
+.traces {
+  display: grid;
+  grid-template-columns: 4.75rem minmax(0, 1fr);
+  gap: 3px 0.25rem;
+  align-items: center;
+  margin-top: 0.75rem;
+}
+.label, .axis { margin: 0; color: var(--muted-foreground); font-size: 0.6875rem; line-height: 1.3 }
+.label strong { display: block; color: var(--foreground); font-size: 0.8125rem; font-variant-numeric: tabular-nums }
+.axis { display: flex; justify-content: space-between }
+
+.bands { display: flex; color: var(--night); font-size: 0.6875rem; font-weight: 700; text-align: center }
+.bands span { overflow: hidden; border-radius: 3px }
+
+svg { width: 100%; border-radius: 3px; background: var(--panel); cursor: ew-resize; touch-action: pan-y; user-select: none }
+polyline { fill: none; stroke-width: 1.6; stroke-linejoin: round }
+circle { fill: white }
+.boundary { stroke: #323e5e }
+.cursor { stroke: white; opacity: 0.6 }

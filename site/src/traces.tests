@@ -1,0 +1,42 @@
+// Booster 9 starts with 5,600 kg and splashes at 20.2 s with 3,500 kg. At 300 kg a second, its burn
+// must have begun at 13.2 s.
+import test_tabs { BrowserTab, css, role }
+import ./helpers { open_at_the_end, text_of }
+
+with test_tabs
+
+fn open_booster_9() -> BrowserTab {
+  tab = open_at_the_end()
+  tab.click("Booster 9: In the sea")
+  tab
+}
+
+test "the readouts of a booster that's down are those of its touchdown" {
+  tab = open_booster_9()
+  readouts = tab.texts(css(".traces strong"))
+  expect readouts[..2] == ["0.0 m", "19.5 m/s"]
+  expect readouts[3..] == ["184.4 m", "61.9 m/s", "15.0°", "3,500.0 kg", "0%"]
+  expect text_of(tab, ".bands span, .now") == "1 | 2 | 3 | at 20.2 s"
+}
+
+test "the fuel's trace is level until the handover's dot, and falls from there" {
+  tab = open_booster_9()
+  burn = tab.attribute(css("[aria-label='Trace of fuel'] [stroke='#ffa63d']"), "points") else ""
+
+  // 13.2 s of 20.2 is 156.8 of 240 across, and 3,500 kg of 5,600 is 20 of 32 up from 36.
+  expect burn.starts_with("156.8,4 ") and burn.ends_with(" 240,16")
+  expect tab.count(css("[aria-label='Trace of altitude'] circle[cx='156.8']")) == 1
+  expect tab.count(css(".traces circle")) == 2
+}
+
+test "dragging along a trace replays the flight, until the pointer is let go" {
+  tab = open_booster_9()
+  strip = role(:img, "Trace of fuel")
+  tab.point_at(strip, 5.0, 10.0)
+  tab.pointer_down()
+  tab.point_at(strip, 240.0 * 152.0 / 202.0, 10.0)
+  tab.pointer_up()
+  tab.point_at(strip, 5.0, 10.0)
+  expect text_of(tab, ".clock") == "15.2 s"
+  expect tab.texts(css(".traces strong"))[6..] == ["5,000.0 kg", "100%"]
+}
