@@ -13,6 +13,8 @@
   transition: border-color 0.2s, background-color 0.2s;
 }
 .phase.active { border-color: var(--tint); background: color-mix(in srgb, var(--tint) 10%, var(--panel)) }
+.phase.blamed { border-color: var(--lost) }
+.blamed .threshold { border-color: var(--lost) }
 
 h3 { margin: 0; color: var(--tint); font-size: 0.9375rem; white-space: nowrap }
 .line { display: flex; align-items: center; gap: 0.375rem; min-width: 0 }
@@ -25,7 +27,7 @@ input[type="range"] { height: 1.375rem }
 .unit { width: 1.5rem }
 .amount { width: 3rem; padding-inline-end: 0.25rem; text-align: end; white-space: nowrap }
 
-.flying {
+.flying, .mistimed {
   position: absolute;
   inset: -0.5rem 2.25rem auto auto;
   padding: 0 0.4rem;
@@ -36,3 +38,4 @@ input[type="range"] { height: 1.375rem }
   font-weight: 600;
   line-height: 0.9375rem;
 }
+.mistimed { background: var(--lost) }

@@ -10,8 +10,18 @@ import ./rules/instruments { Gauge }
 pub view CardForm(card: Card, position: Size, on.edit: Card, on.remove) {
   live name = "Card {position + 1}"
   live flying = if desk.is_flown { replay.attempt.flying_on(position, replay.tick) } else { 0 }
+  live mistiming = if desk.is_flown and replay.blame?.rerun.card == position {
+    replay.blame?.timing
+  } else {
+    none
+  }
 
-  <div class="phase" class.active={@flying > 0} style.--tint={colors.of_maneuver(card.maneuver)}>
+  <div
+    class="phase"
+    class.blamed={@mistiming is not none}
+    class.active={@flying > 0}
+    style.--tint={colors.of_maneuver(card.maneuver)}
+  >
     <div class="line">
       <h3>"{position + 1}. {card.maneuver.label}"</h3>
       match card.maneuver {
@@ -50,7 +60,11 @@ pub view CardForm(card: Card, position: Size, on.edit: Card, on.remove) {
       </div>
     }
     <Until name={@name} condition={card.until} on.edit={on.edit(Card { ..card, until: value })}/>
-    if @flying > 0 { <span class="flying">"{@flying} flying"</span> }
+    if @mistiming is some(timing) {
+      <span class="mistimed">"handed over too {timing.name}"</span>
+    } else if @flying > 0 {
+      <span class="flying">"{@flying} flying"</span>
+    }
   </div>
 }
 

@@ -1,7 +1,7 @@
 // The plan that's being written. The replay keeps its own copy of the last one that was flown, so a
 // debrief can still be read while the cards are being changed.
 import ./replay
-import ./rules/cards { Card, Maneuver, fresh_card }
+import ./rules/cards { Card, Condition, Maneuver, fresh_card }
 import ./rules/missions { Mission }
 import ./rules/plan { Plan }
 
@@ -11,6 +11,12 @@ pub var plan = Plan(@mission.first_draft())
 pub live is_flown = @plan.cards() == replay.attempt.cards
 
 pub fn fly() { replay.start(@mission, @plan.cards()) }
+
+pub fn fly_with(position: Size, until: Condition) {
+  row = @plan.rows[position]
+  set_card(row.id, Card { ..row.card, until })
+  fly()
+}
 
 pub fn add_card(maneuver: Maneuver) { @plan.add(fresh_card(maneuver)) }
 

@@ -2,6 +2,7 @@
 // before the first frame, so the frame rate and the speed can't change what happens.
 import ./rules/attempt { Attempt }
 import ./rules/cards { Card }
+import ./rules/diagnosis { diagnose }
 import ./rules/missions { Mission, fleet_size }
 import ./rules/instruments { ticks_per_second }
 
@@ -25,6 +26,12 @@ pub live length = @attempt.end() + afterglow
 pub live clock = min(@tick, @attempt.end())
 pub live tally = @attempt.tally_at(@tick)
 pub live is_over = @tick >= @attempt.end()
+
+pub live blame = if @selected is some(number) {
+  diagnose(@attempt, @attempt.booster(number))
+} else {
+  none
+}
 
 pub fn start(mission: Mission, cards: [Card]) {
   @attempt = Attempt(mission, cards)

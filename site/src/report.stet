@@ -6,6 +6,7 @@ import ./rules/fate { fate_of }
 import ./rules/instruments { Gauge, Readings }
 import ./rules/landing { Limit }
 import ./traces { Traces }
+import ./verdict { Verdict }
 import ./wording
 
 pub view Report(booster: Booster) {
@@ -36,7 +37,8 @@ pub view Report(booster: Booster) {
     "Wind {wording.wind(descent.wind)} m/s · Fuel {Gauge.fuel.show_whole(descent.fuel / 10)} · Swell {descent.swell.to_fixed(1)} m"
   </p>
   <Limits touchdown={booster.flight.touchdown()}/>
-  <Traces cards={replay.attempt.cards} flight={booster.flight}/>
+  <Verdict flight={booster.flight} blame={replay.blame}/>
+  <Traces cards={replay.attempt.cards} flight={booster.flight} rerun={replay.blame?.rerun}/>
 }
 
 view Limits(touchdown: Readings) {

@@ -17,3 +17,6 @@ polyline { fill: none; stroke-width: 1.6; stroke-linejoin: round }
 circle { fill: white }
 .boundary { stroke: #323e5e }
 .cursor { stroke: white; opacity: 0.6 }
+.mistiming { fill: var(--lost); opacity: 0.35 }
+.rerun { stroke: white; stroke-width: 1; stroke-dasharray: 3 2.5; opacity: 0.7 }
+.legend { margin: 0.5rem 0 0; color: var(--muted-foreground); font-size: 0.75rem }

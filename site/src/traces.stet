@@ -3,6 +3,7 @@ import ./colors
 import ./plot { Channel, Plot }
 import ./replay
 import ./rules/cards { Card }
+import ./rules/diagnosis { Rerun }
 import ./rules/flight { Flight }
 import ./rules/instruments { Gauge }
 
@@ -10,8 +11,8 @@ import ./rules/instruments { Gauge }
 const channels: List<Channel> =
   Gauge.all.filter(it => it != :clock).map(it => Channel.gauge(it)) + [Channel.throttle]
 
-pub view Traces(cards: [Card], flight: Flight) {
-  live ticks = max(flight.end(), 1)
+pub view Traces(cards: [Card], flight: Flight, rerun: Rerun?) {
+  live ticks = max(flight.end(), rerun?.flight.end() else 1)
 
   <div class="traces">
     <span class="label">"card"</span>
@@ -27,18 +28,23 @@ pub view Traces(cards: [Card], flight: Flight) {
     </div>
     for channel in channels key channel.label() {
       <p class="label">{channel.label()}<strong>{channel.show(flight.at(replay.tick))}</strong></p>
-      <Strip cards={cards} flight={flight} channel={channel} ticks={@ticks}/>
+      <Strip cards={cards} flight={flight} rerun={rerun} channel={channel} ticks={@ticks}/>
     }
     <span class="label now">"at {Gauge.clock.show(min(replay.tick, flight.end()))}"</span>
     <p class="axis">
       <span>"0 s"</span><span>"drag to replay"</span><span>{Gauge.clock.show(@ticks)}</span>
     </p>
   </div>
+  if rerun is not none {
+    <p class="legend">
+      "The red band runs between the real handover and the better one. Dashed lines are the flight with that change."
+    </p>
+  }
 }
 
-view Strip(cards: [Card], flight: Flight, channel: Channel, ticks: Int) {
+view Strip(cards: [Card], flight: Flight, rerun: Rerun?, channel: Channel, ticks: Int) {
   var is_dragging = false
-  live scale = Plot(channel, ticks, [flight])
+  live scale = Plot(channel, ticks, [flight, rerun?.flight else flight])
 
   fn scrub(event: PointerEvent) {
     replay.go_to((F64(ticks) * event.x / event.width).round().to_int_clamped(0, ticks))
@@ -56,6 +62,17 @@ view Strip(cards: [Card], flight: Flight, channel: Channel, ticks: Int) {
     on.pointerup={@is_dragging = false}
     on.pointercancel={@is_dragging = false}
   >
+    if rerun is some(better) {
+      was = @scale.x(flight.handover(better.card) else flight.end())
+      should_be = @scale.x(better.flight.handover(better.card) else better.flight.end())
+      <rect
+        class="mistiming"
+        x={min(was, should_be) - 1.0}
+        width={(was - should_be).abs() + 2.0}
+        height={plot.height}
+      />
+      <polyline class="rerun" points={@scale.points(better.flight.samples)}/>
+    }
     for stretch in flight.stretches() {
       x = @scale.x(stretch.to)
       <line class="boundary" x1={x} x2={x} y1="0" y2={plot.height}/>

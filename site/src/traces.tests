@@ -1,5 +1,5 @@
 // Booster 9 starts with 5,600 kg and splashes at 20.2 s with 3,500 kg. At 300 kg a second, its burn
-// must have begun at 13.2 s.
+// must have begun at 13.2 s. The strips run on to 26.6 s, when its rerun lands.
 import test_tabs { BrowserTab, css, role }
 import ./helpers { open_at_the_end, text_of }
 
@@ -23,10 +23,26 @@ test "the fuel's trace is level until the handover's dot, and falls from there" 
   tab = open_booster_9()
   burn = tab.attribute(css("[aria-label='Trace of fuel'] [stroke='#ffa63d']"), "points") else ""
 
-  // 13.2 s of 20.2 is 156.8 of 240 across, and 3,500 kg of 5,600 is 20 of 32 up from 36.
-  expect burn.starts_with("156.8,4 ") and burn.ends_with(" 240,16")
-  expect tab.count(css("[aria-label='Trace of altitude'] circle[cx='156.8']")) == 1
+  // 13.2 s of 26.6 is 119.1 of 240 across, and 3,500 kg of 5,600 is 20 of 32 up from 36.
+  expect burn.starts_with("119.1,4 ") and burn.ends_with(" 182.3,16")
+  expect tab.count(css("[aria-label='Trace of altitude'] circle[cx='119.1']")) == 1
   expect tab.count(css(".traces circle")) == 2
+}
+
+test "the red band ends at the late handover, and the dashed distance comes down to the deck" {
+  tab = open_booster_9()
+  strip = "[aria-label='Trace of distance']"
+  band_end =
+    number_at(tab, "{strip} .mistiming", "x") + number_at(tab, "{strip} .mistiming", "width")
+  expect band_end.is_near(number_at(tab, "{strip} line:first-of-type", "x1") + 1.0, 0.01)
+
+  // The landing limit of 25 m is within 2 units of the strip's zero, which is at 36.
+  (_, last_y) = (tab.attribute(css("{strip} .rerun"), "points") else "").cut_text(" 240,")
+  expect 34.0 <= (last_y?.to_float() else 0.0) <= 36.0
+}
+
+fn number_at(tab: BrowserTab, selector: Str, attribute: Str) -> F64 {
+  tab.attribute(css(selector), attribute)?.to_float() else panic("{attribute} isn't a number")
 }
 
 test "dragging along a trace replays the flight, until the pointer is let go" {
@@ -34,7 +50,7 @@ test "dragging along a trace replays the flight, until the pointer is let go" {
   strip = role(:img, "Trace of fuel")
   tab.point_at(strip, 5.0, 10.0)
   tab.pointer_down()
-  tab.point_at(strip, 240.0 * 152.0 / 202.0, 10.0)
+  tab.point_at(strip, 240.0 * 152.0 / 266.0, 10.0)
   tab.pointer_up()
   tab.point_at(strip, 5.0, 10.0)
   expect text_of(tab, ".clock") == "15.2 s"

@@ -1,5 +1,65 @@
 // The debrief's phrases and sentences.
+import ./rules/diagnosis { Blame }
+import ./rules/fate { fate_of }
+import ./rules/flight { Flight }
+import ./rules/incidents { Incident }
+import ./rules/instruments { Gauge }
+import ./rules/missions { fleet_size }
 
 pub fn wind(speed: F64) -> Text {
   "{if speed < 0.0 { "←" } else { "→" }} {speed.abs().to_fixed(1)}"
+}
+
+pub fn safely_down(flight: Flight) -> Text {
+  "Down in {Gauge.clock.show(flight.end())}, with {Gauge.fuel.show(flight.touchdown().fuel)} left"
+}
+
+pub fn headline(flight: Flight, blame: Blame) -> Text {
+  card = blame.rerun.card
+  was = flight.handover(card) else return "Card {card + 1} was too late: it never handed over"
+  better = blame.rerun.flight.handover(card) else return "Card {card + 1} handed over too early"
+  "Card {card + 1} handed over {Gauge.clock.show((Int(was) - Int(better)).abs())} too {blame.timing.name}"
+}
+
+pub fn remedy(blame: Blame) -> Text {
+  outcome = if blame.rerun.flight.has_landed {
+    "lands"
+  } else {
+    "gets nearer the limits but is still lost"
+  }
+
+  "With {blame.rerun.until.describe()}, this booster {outcome}, and the fleet scores {blame.fleet_landed} of {fleet_size}."
+}
+
+pub fn incident(flight: Flight, what: Incident) -> Text {
+  match what {
+    :ran_dry(tick) => "The tank ran dry {height_at(flight, tick)} up."
+    :out_of_cards(tick) => "The cards ran out {height_at(flight, tick)} up, and it fell from there."
+    :no_restart(card) => "Card {card + 1} called for the engine, but no restart was left."
+    :passed_over(card) => "Card {card + 1} never acted, since its condition was already true."
+  }
+}
+
+fn height_at(flight: Flight, tick: Size) -> Text {
+  Gauge.altitude.show(flight.at(tick).readings.altitude)
+}
+
+// What to try when moving one threshold isn't enough.
+pub fn advice(flight: Flight, incidents: [Incident]) -> Text {
+  if incidents.any(it => it is :no_restart(_)) {
+    return "Coast and Lean shut the engine down. Put the powered cards next to each other."
+  }
+
+  if incidents.any(it => it is :ran_dry(_)) {
+    return "Hanging on the engine is costly. Fall faster for longer, and slow down at the last."
+  }
+
+  match fate_of(flight) {
+    :landed => ""
+    :splashed | :off_the_mark =>
+      "It needs more steering. Lean sooner, or burn toward the barge while it's still high."
+    :too_fast => "It needs a full Burn to stop the fall, and then a slow Descend to the deck."
+    :skidded => "Get over the deck sooner, and aim the last few meters against the drift."
+    :tipped => "Give the last meter or two to a card that's aimed straight up."
+  }
 }

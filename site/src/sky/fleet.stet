@@ -31,6 +31,21 @@ pub fn draw(pen: Pen, scene: Scene) {
   draw_booster(pen, scene, scene.attempt.booster(number))
 }
 
+// The path that the selected booster would have taken with its handover mended.
+pub fn draw_rerun(pen: Pen, camera: Camera, flight: Flight) {
+  pen.stroke_style = "white"
+  pen.line_width = 1.5
+  pen.set_line_dash([6, 5])
+  pen.begin_path()
+  for sample in reverse flight.samples {
+    point = camera.place(sample.readings)
+    pen.line_to(point.x, point.y)
+  }
+
+  pen.stroke()
+  pen.set_line_dash([])
+}
+
 // Each stretch of a trail has the color of the card that flew it.
 fn draw_trail(pen: Pen, scene: Scene, flight: Flight) {
   for stretch in flight.stretches() {

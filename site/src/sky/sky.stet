@@ -52,6 +52,7 @@ fn paint(pen: CanvasRenderingContext2D, scene: Scene, seconds: F64) {
   scenery.draw(pen, scene.camera, scene.attempt.mission, seconds)
   barge.draw(pen, scene.camera)
   fleet.draw(pen, scene)
+  if replay.blame is some(blame) { fleet.draw_rerun(pen, scene.camera, blame.rerun.flight) }
   buoys.draw(pen, scene)
 }
 

@@ -1,0 +1,59 @@
+import test_tabs { BrowserTab, css }
+import ./helpers { enter, fly_to_the_end, open_at_the_end, open_page, text_of }
+
+with test_tabs
+
+fn fly_and_debrief(tab: BrowserTab) {
+  _ = fly_to_the_end(tab)
+  tab.click(css("[aria-label^='Booster 3:']"))
+}
+
+test "a splash names its handover, and the change that's offered scores what it said" {
+  tab = open_at_the_end()
+  tab.click("Booster 1: In the sea")
+
+  // The 200 m between the two thresholds take 1.2 s at 170 m/s.
+  expect text_of(tab, ".verdict h3") == "Card 1 handed over 1.2 s too late"
+  expect text_of(tab, ".verdict p")
+    == "With altitude ≤ 1,500 m, this booster lands, and the fleet scores 15 of 20."
+  expect text_of(tab, ".blamed h3, .mistimed") == "1. Coast | handed over too late"
+  expect tab.count(css(".mistiming")) == 8 and tab.count(css(".rerun")) == 8
+
+  tab.click("Make that change and fly")
+  tab.click("Skip to the end")
+  expect tab.value("Card 1 threshold") == "1500"
+  expect text_of(tab, ".scoreboard strong") == "15" and tab.is_visible("Booster 1: Landed")
+}
+
+test "the debrief outlasts an edit, but its offer doesn't" {
+  tab = open_at_the_end()
+  tab.click("Booster 1: In the sea")
+  expect tab.is_visible("Make that change and fly")
+  tab.click("Remove card 1")
+  expect tab.is_visible("Card 1 handed over 1.2 s too late")
+  expect not tab.is_visible("Make that change and fly") and tab.count(css(".blamed")) == 0
+}
+
+test "a landing blames nothing" {
+  tab = open_at_the_end()
+  tab.click("Booster 2: Landed")
+  expect text_of(tab, ".verdict > *") == "Down in 30.1 s, with 2,009.4 kg left"
+}
+
+test "lighting too high is called early, and the empty tank is mentioned" {
+  tab = open_page()
+  enter(tab, "Card 2 threshold", "1200")
+  fly_and_debrief(tab)
+  expect text_of(tab, ".blamed h3, .mistimed") == "2. Lean | handed over too early"
+  expect text_of(tab, ".incident").starts_with("The tank ran dry ")
+}
+
+test "a plan that no threshold can mend gets advice instead" {
+  tab = open_page()
+  for _ in 0..4 { tab.click("Remove card 1") }
+
+  fly_and_debrief(tab)
+  expect text_of(tab, ".verdict h3") == "No one handover was found to blame"
+  expect text_of(tab, ".incident").starts_with("The cards ran out ")
+    and tab.count(css(".advice")) == 1
+}
