@@ -33,7 +33,14 @@ h2 { margin: 0; font-size: 1rem }
 
 .app {
   display: grid;
-  grid-template: "editor stage debrief" minmax(0, 1fr) / 22.5rem minmax(0, 1fr) 23rem;
+  grid-template: auto minmax(0, 1fr) / minmax(0, 1fr);
   height: 100dvh;
   background: var(--night);
+}
+
+.mission {
+  display: grid;
+  grid-template: "editor stage debrief" minmax(0, 1fr) / 22.5rem minmax(0, 1fr) 23rem;
+  margin: 0;
+  padding: 0;
 }

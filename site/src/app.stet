@@ -1,13 +1,18 @@
+import widgets/tabs
 import widgets/toasts
 import ./debrief { Debrief }
 import ./editor { Editor }
 import ./stage { Stage }
+import ./top_bar { TopBar }
 
 view Page() {
   <main class="app dark">
-    <Stage/>
-    <Editor/>
-    <Debrief/>
+    <TopBar/>
+    <tabs.Panel id="missions" class="mission">
+      <Stage/>
+      <Editor/>
+      <Debrief/>
+    </tabs.Panel>
     <toasts.ToastList/>
   </main>
 }

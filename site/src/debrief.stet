@@ -1,4 +1,5 @@
 // The panel beside the sky, which shows the whole fleet until a booster is selected.
+import ./briefing { Briefing }
 import ./replay
 import ./report { Report }
 import ./roster { Roster }
@@ -8,6 +9,7 @@ pub view Debrief() {
     if replay.selected is some(number) {
       <Report booster={replay.attempt.booster(number)}/>
     } else {
+      <Briefing mission={replay.attempt.mission}/>
       <Roster/>
     }
   </section>

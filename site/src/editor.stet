@@ -10,7 +10,7 @@ import ./rules/plan { most_cards }
 pub view Editor() {
   <section class="editor" aria-label="Flight plan">
     <header><h2>"Flight plan"</h2></header>
-    <div class="cards" tabindex="-1">
+    <div class="cards" key={desk.mission} tabindex="-1">
       <Sortable
         items={desk.plan.rows}
         id={row => row.id}

@@ -32,3 +32,8 @@ pub fn open_at_the_end() -> BrowserTab {
   test_tabs.wait(2s)
   tab
 }
+
+// Missions are numbered from 1.
+pub fn open_mission(tab: BrowserTab, number: Int) {
+  tab.click(css("[role=tab]:nth-child({number})"))
+}

@@ -1,5 +1,6 @@
 // The attempt that's on show, and how far through it the replay is. Every flight is worked out
 // before the first frame, so the frame rate and the speed can't change what happens.
+import ./logbook
 import ./rules/attempt { Attempt }
 import ./rules/cards { Card }
 import ./rules/diagnosis { diagnose }
@@ -11,7 +12,7 @@ const afterglow = 30
 
 pub const speeds = [1, 3, 8]
 
-pub var attempt = Attempt(:first_light, Mission.first_light.first_draft())
+pub var attempt = Attempt(logbook.last_mission(), logbook.cards_for(logbook.last_mission()))
 pub var speed = 3
 pub var is_playing = true
 
@@ -61,6 +62,13 @@ pub fn play_or_pause() {
 pub fn go_to(to: Int) {
   @playhead = F64(to.clamp(0, @length))
   @is_playing = false
+}
+
+// A score is only logged once it's been seen, so that the mission's tab doesn't give it away.
+task log_score {
+  run while @is_over
+
+  logbook.save_score(@attempt.mission, @attempt.score())
 }
 
 task play {

@@ -1,4 +1,5 @@
 // An attempt is one plan, flown by all of a mission's boosters.
+import json { Json }
 import ./cards { Card }
 import ./flight { Flight, fly }
 import ./missions { Mission }
@@ -45,6 +46,7 @@ pub fn Attempt.flying_on(self, card: Size, tick: Size) -> Int {
 // `spare_fuel` is the mean that the landed boosters have left, in whole kilograms. It breaks ties.
 pub data Score { landed: Int, spare_fuel: Int }
 pub Score is Ordered
+pub Score is Json
 
 pub fn Attempt.score(self) -> Score {
   fuel_left = @boosters.filter_map(booster => {

@@ -1,4 +1,5 @@
 // A card is one phase of a flight: something to do, and the condition that ends it.
+import json { Json }
 import ./engine { least_throttle }
 import ./instruments { Gauge, Readings }
 
@@ -25,6 +26,8 @@ pub table Comparison | label: Str | symbol: Str {
 // The threshold is in whole units of the gauge.
 pub data Condition { gauge: Gauge, comparison: Comparison, threshold: Int }
   where gauge.least <= threshold <= gauge.most
+
+pub Condition is Json
 
 pub fn at_most(gauge: Gauge, threshold: Int) -> Condition {
   Condition { gauge, comparison: :at_most, threshold }
@@ -69,6 +72,8 @@ pub fn Condition.describe(self) -> Text {
 
 pub data Card { maneuver: Maneuver, amount: Int, aim: Aim, until: Condition }
   where maneuver.least <= amount <= maneuver.most
+
+pub Card is Json
 
 pub fn coast(until: Condition) -> Card {
   Card { maneuver: :coast, amount: 0, aim: :upright, until }

@@ -4,6 +4,8 @@ import ./cards { Card, touchdown }
 // The brief asks for a few phases.
 pub const most_cards = 8
 
+pub type Cards = List<Card> where it.size <= most_cards
+
 pub data Row { id: Int, card: Card }
 
 pub type Plan { pub readonly rows: List<Row>, next_id: Int } where rows.size <= most_cards

@@ -35,11 +35,14 @@ pub view Sky(shot: Shot) {
   }
 
   <canvas
-    role="img"
-    aria-label="The sky over the barge"
+    role="application"
+    tabindex="0"
+    aria-label="The sky over the barge. The left and right arrows select a booster."
     class.pointing={@is_pointing}
     on.mount={await animate(element)}
     on.pointermove={@is_pointing = booster_under(event) is not none}
+    on.keydown.left={replay.select_next(-1)}
+    on.keydown.right={replay.select_next(1)}
     on.click={replay.select(booster_under(event))}
   ></canvas>
 }

@@ -25,6 +25,8 @@ test "a click on a splash or a buoy opens its debrief, and one on empty sky clos
   expect text_of(tab, ".debrief h2") == "Booster 6: In the sea"
   click_at(tab, 28.0, -82.0)
   expect text_of(tab, ".debrief h2") == "Booster 9: In the sea"
+  tab.press("right")
+  expect text_of(tab, ".debrief h2") == "Booster 10: Landed"
   click_at(tab, 100.0, 400.0)
   expect tab.count(css(".limits")) == 0
 }

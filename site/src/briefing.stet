@@ -1,0 +1,36 @@
+// What a mission asks for, and what to do next.
+import ./desk
+import ./logbook
+import ./replay
+import ./rules/instruments { Gauge }
+import ./rules/missions { Mission, briefing, fleet_size }
+
+pub view Briefing(mission: Mission) {
+  <h2>{mission.title}</h2>
+  <p>{briefing(mission)}</p>
+  <p class="facts">
+    "The engine has {mission.restarts.with_noun("restart", "restarts")}."
+    if logbook.best_for(mission) is some(best) and best.landed > 0 {
+      " Your best is {best.landed} landed, with {Gauge.fuel.show_whole(best.spare_fuel)} left on average."
+    }
+  </p>
+  <div class="next" role="status"><NextStep mission={mission}/></div>
+}
+
+view NextStep(mission: Mission) {
+  if not replay.is_over {
+    <p class="muted">
+      "Twenty boosters are flying one plan, each with its own wind, fuel and swell."
+    </p>
+  } else if replay.attempt.boosters.first_where(it => not it.flight.has_landed) is some(lost) {
+    <p>"{replay.tally.lost} lost. Select a splash or a red buoy to see why."</p>
+    <button class="small primary" on.click={replay.select(lost.number)}>"Show me one"</button>
+  } else {
+    <p class="good">
+      "All twenty landed, with {Gauge.fuel.show_whole(replay.attempt.score().spare_fuel)} left on average!"
+    </p>
+    if Mission.all.get(Int(mission) + 1) is some(next) {
+      <button class="small primary" on.click={desk.open(next)}>"Next mission"</button>
+    }
+  }
+}

@@ -1,0 +1,68 @@
+import test_tabs
+import ./helpers { enter, fly_to_the_end, headings, open_mission, open_page, text_of }
+
+with test_tabs
+
+test "a score is logged once it's been seen, and a worse one doesn't replace it" {
+  tab = open_page()
+  expect text_of(tab, "[role=tab] small") == ""
+  tab.click("Skip to the end")
+
+  // The eleven that land have 21,750.8 kg left between them.
+  expect text_of(tab, ".facts")
+    == "The engine has 3 restarts. Your best is 11 landed, with 1,977 kg left on average."
+  tab.click("Remove card 3")
+  expect fly_to_the_end(tab) == "0"
+  tab.reload()
+  expect text_of(tab, "[role=tab] small") == "11/20"
+}
+
+test "the next step is a loss to look at, or after a win, the next mission" {
+  tab = open_page()
+  tab.click("Skip to the end")
+  tab.click("Show me one")
+  expect text_of(tab, ".debrief h2") == "Booster 1: In the sea"
+  enter(tab, "Card 1 threshold", "2400")
+  expect fly_to_the_end(tab) == "20"
+  tab.click("Next mission")
+  expect text_of(tab, ".debrief h2") == "Crosswind" and text_of(tab, "[role=tab] small") == "20/20"
+}
+
+test "each mission keeps its own plan, even one that was being typed, through a reload" {
+  tab = open_page()
+  tab.type("Card 1 threshold", "1234")
+  open_mission(tab, 3)
+  tab.click("Remove card 1")
+  tab.reload()
+  expect text_of(tab, ".debrief h2") == "On fumes" and headings(tab) == "1. Burn | 2. Descend"
+  expect tab.is_visible("Fly it again")
+  open_mission(tab, 1)
+  expect tab.value("Card 1 threshold") == "1234"
+}
+
+test "two tabs on different missions don't lose each other's plans" {
+  (first, second) = (open_page(), open_page())
+  open_mission(second, 3)
+  first.click("Remove card 1")
+  second.click("Remove card 3")
+  first.reload()
+  expect headings(first) == "1. Lean | 2. Burn"
+  open_mission(first, 1)
+  expect headings(first) == "1. Lean | 2. Burn | 3. Descend"
+}
+
+test "a saved card that's out of range gives way to the first draft" {
+  tab = open_page()
+  tab.type("Card 3 throttle", "77")
+  text = tab.stored(:local, "logbook") else panic("nothing was saved")
+  tab.store(:local, "logbook", text.replace("77", "777"))
+  tab.reload()
+  expect tab.value("Card 3 throttle") == "100"
+}
+
+test "a plan can still be changed and flown when nothing can be saved" {
+  tab = open_page()
+  tab.set_storage_full(true)
+  enter(tab, "Card 1 threshold", "2400")
+  expect fly_to_the_end(tab) == "20"
+}

@@ -1,0 +1,26 @@
+// The title, and a tab for each mission.
+import widgets/tabs
+import ./desk
+import ./logbook
+import ./rules/missions { Mission, fleet_size }
+
+pub view TopBar() {
+  <header>
+    <h1>"Landing on the " <span>"Barge"</span></h1>
+    <tabs.Tabs
+      id="missions"
+      class="missions"
+      aria-label="Missions"
+      items={Mission.all}
+      selected={desk.mission}
+      on.select={desk.open(value)}
+    >
+      view label(mission) {
+        {mission.title}
+        if logbook.best_for(mission) is some(best) {
+          <small class.good={best.landed == fleet_size}>"{best.landed}/{fleet_size}"</small>
+        }
+      }
+    </tabs.Tabs>
+  </header>
+}
