@@ -1,5 +1,6 @@
 import widgets/tabs
 import widgets/toasts
+import widgets/tooltips
 import ./debrief { Debrief }
 import ./editor { Editor }
 import ./stage { Stage }
@@ -14,5 +15,6 @@ view Page() {
       <Debrief/>
     </tabs.Panel>
     <toasts.ToastList/>
+    <tooltips.Tooltips/>
   </main>
 }

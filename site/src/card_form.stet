@@ -7,7 +7,7 @@ import ./replay
 import ./rules/cards { Aim, Card, Comparison, Condition, Maneuver }
 import ./rules/instruments { Gauge }
 
-pub view CardForm(card: Card, position: Size, on.edit: Card, on.remove) {
+pub view CardForm(card: Card, position: Size, on.edit: Card, on.slide: Int, on.remove) {
   live name = "Card {position + 1}"
   live flying = if desk.is_flown { replay.attempt.flying_on(position, replay.tick) } else { 0 }
   live mistiming = if desk.is_flown and replay.blame?.rerun.card == position {
@@ -54,7 +54,7 @@ pub view CardForm(card: Card, position: Size, on.edit: Card, on.remove) {
           min={card.maneuver.least}
           max={card.maneuver.most}
           value={card.amount}
-          on.input={on.edit(Card { ..card, amount: value })}
+          on.input={on.slide(value)}
         />
         <span class="amount">"{card.amount}{card.maneuver.unit}"</span>
       </div>

@@ -1,5 +1,6 @@
 // The plan that's being written. The replay keeps its own copy of the last one that was flown, so a
 // debrief can still be read while the cards are being changed.
+import extra/undo
 import ./logbook
 import ./replay
 import ./rules/cards { Card, Condition, Maneuver, fresh_card }
@@ -8,6 +9,10 @@ import ./rules/plan { Plan }
 
 pub var mission = logbook.last_mission()
 pub var plan = Plan(logbook.cards_for(@mission))
+pub var history = undo.History<Plan>.new()
+
+// The id of the card whose slider made the latest change, if one did.
+var sliding: Int? = none
 
 pub live is_flown = @plan.cards() == replay.attempt.cards
 
@@ -15,6 +20,8 @@ pub fn open(chosen: Mission) {
   if chosen == @mission { return }
   @mission = chosen
   @plan = Plan(logbook.cards_for(chosen))
+  @history.clear()
+  @sliding = none
   logbook.save_mission(chosen)
   fly()
 }
@@ -35,7 +42,34 @@ pub fn set_card(id: Int, card: Card) { change(it => it.set(id, card)) }
 
 pub fn move_card(from: Size, to: Size) { change(it => it.move(from, to)) }
 
+// A slider sends every value that it passes, and they make one step of Undo between them.
+pub fn set_amount(id: Int, amount: Int) {
+  position = @plan.position(id) else return
+  if @sliding != id { @history.record(@plan) }
+  @plan.set(id, Card { ..@plan.rows[position].card, amount })
+  finish_step()
+  @sliding = id
+}
+
+pub fn start_over() { change(it => it = Plan(@mission.first_draft())) }
+
+pub fn step_back() {
+  if @history.undo(edit @plan) { finish_step() }
+}
+
+pub fn step_forward() {
+  if @history.redo(edit @plan) { finish_step() }
+}
+
 fn change(make_change: fn(edit Plan)) {
-  make_change(edit @plan)
+  var changed = copy @plan
+  make_change(edit changed)
+  if changed == @plan { return }
+  @history.record(replace(edit @plan, changed))
+  finish_step()
+}
+
+fn finish_step() {
+  @sliding = none
   logbook.save_cards(@mission, @plan.cards())
 }

@@ -9,7 +9,7 @@ import ./rules/plan { most_cards }
 
 pub view Editor() {
   <section class="editor" aria-label="Flight plan">
-    <header><h2>"Flight plan"</h2></header>
+    <Toolbar/>
     <div class="cards" key={desk.mission} tabindex="-1">
       <Sortable
         items={desk.plan.rows}
@@ -25,6 +25,7 @@ pub view Editor() {
             card={row.card}
             position={position}
             on.edit={desk.set_card(row.id, value)}
+            on.slide={desk.set_amount(row.id, value)}
             on.remove={desk.remove_card(row.id)}
           />
         }
@@ -58,4 +59,31 @@ pub view Editor() {
       </button>
     </footer>
   </section>
+}
+
+view Toolbar() {
+  <header>
+    <h2>"Flight plan"</h2>
+    <button
+      class="icon ghost small"
+      aria-label="Undo"
+      data-tip="Undo"
+      disabled={not desk.history.can_undo()}
+      on.click={desk.step_back()}
+    >
+      <Icon name={icons.undo_2}/>
+    </button>
+    <button
+      class="icon ghost small"
+      aria-label="Redo"
+      data-tip="Redo"
+      disabled={not desk.history.can_redo()}
+      on.click={desk.step_forward()}
+    >
+      <Icon name={icons.redo_2}/>
+    </button>
+    <button class="ghost small" data-tip="Go back to the first draft" on.click={desk.start_over()}>
+      "Reset"
+    </button>
+  </header>
 }

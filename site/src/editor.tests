@@ -64,3 +64,34 @@ test "a plan can be emptied, flown, and filled to its limit" {
   expect tab.is_disabled("Add Coast") and tab.is_visible("A plan holds at most 8 cards.")
   expect tab.is_visible("When the last card hands over, the engine shuts down.")
 }
+
+test "a slider's whole drag is one step of Undo" {
+  tab = open_page()
+  for throttle in ["90", "80", "70"] { tab.type("Card 3 throttle", throttle) }
+
+  tab.click("Remove card 1")
+  tab.click("Undo")
+  expect tab.value("Card 3 throttle") == "70"
+  tab.click("Undo")
+  expect tab.value("Card 3 throttle") == "100" and tab.is_disabled("Undo")
+  tab.click("Redo")
+  tab.reload()
+  expect tab.value("Card 3 throttle") == "70"
+}
+
+test "Reset can be undone, even if it was pressed twice" {
+  tab = open_page()
+  enter(tab, "Card 1 threshold", "2400")
+  for _ in 0..2 { tab.click("Reset") }
+
+  expect tab.value("Card 1 threshold") == "1300"
+  tab.click("Undo")
+  expect tab.value("Card 1 threshold") == "2400"
+}
+
+test "Undo can't bring one mission's plan into another" {
+  tab = open_page()
+  tab.click("Remove card 1")
+  helpers.open_mission(tab, 2)
+  expect tab.is_disabled("Undo")
+}

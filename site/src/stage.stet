@@ -43,7 +43,12 @@ view Transport() {
     >
       <Icon name={if replay.is_playing { icons.pause } else { icons.play }}/>
     </button>
-    <button class="icon ghost" aria-label="Skip to the end" on.click={replay.go_to(replay.length)}>
+    <button
+      class="icon ghost"
+      aria-label="Skip to the end"
+      data-tip="Skip to the end"
+      on.click={replay.go_to(replay.length)}
+    >
       <Icon name={icons.skip_forward}/>
     </button>
     <input
