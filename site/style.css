@@ -44,3 +44,6 @@ h2 { margin: 0; font-size: 1rem }
   margin: 0;
   padding: 0;
 }
+
+/* A link that couldn't be copied is shown in full. */
+.toast { overflow-wrap: anywhere }

@@ -18,12 +18,23 @@ pub live is_flown = @plan.cards() == replay.attempt.cards
 
 pub fn open(chosen: Mission) {
   if chosen == @mission { return }
+  load(chosen)
+  fly()
+}
+
+// Someone else's plan isn't saved over the person's own until they change it.
+pub fn try_out(chosen: Mission, cards: [Card]) {
+  load(chosen)
+  @history.record(replace(edit @plan, Plan(cards)))
+  fly()
+}
+
+fn load(chosen: Mission) {
   @mission = chosen
   @plan = Plan(logbook.cards_for(chosen))
   @history.clear()
   @sliding = none
   logbook.save_mission(chosen)
-  fly()
 }
 
 pub fn fly() { replay.start(@mission, @plan.cards()) }

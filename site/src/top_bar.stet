@@ -1,8 +1,10 @@
 // The title, and a tab for each mission.
+import icons { Icon }
 import widgets/tabs
 import ./desk
 import ./logbook
 import ./rules/missions { Mission, fleet_size }
+import ./sharing
 
 pub view TopBar() {
   <header>
@@ -22,5 +24,8 @@ pub view TopBar() {
         }
       }
     </tabs.Tabs>
+    <button class="ghost small" on.click={sharing.copy_link()}>
+      <Icon name={icons.link}/>"Share"
+    </button>
   </header>
 }

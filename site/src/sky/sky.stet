@@ -34,10 +34,13 @@ pub view Sky(shot: Shot) {
     buoys.booster_at(scene_of(replay.attempt, @camera), Point { x: event.x, y: event.y })
   }
 
+  // To a keyboard, the sky is a slider that steps through the boosters.
   <canvas
-    role="application"
+    role="slider"
     tabindex="0"
-    aria-label="The sky over the barge. The left and right arrows select a booster."
+    aria-label="Selected booster in the sky"
+    aria-valuemax={replay.attempt.boosters.size}
+    aria-valuenow={replay.selected else 0}
     class.pointing={@is_pointing}
     on.mount={await animate(element)}
     on.pointermove={@is_pointing = booster_under(event) is not none}

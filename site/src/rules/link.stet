@@ -1,0 +1,49 @@
+// A mission and a plan as the text of a link, such as "fumes~burn.100.barge.fall_speed.at_most.20".
+import ./cards { Aim, Card, Comparison, Condition, Maneuver }
+import ./instruments { Gauge }
+import ./missions { Mission }
+import ./plan { Cards, most_cards }
+
+pub data Shared { mission: Mission, cards: Cards }
+
+pub fn encode(shared: Shared) -> Text {
+  var text: Text = shared.mission.name
+  for card in shared.cards {
+    text.add("~{card.maneuver.name}.{card.amount}.{card.aim.name}")
+    text.add(".{card.until.gauge.name}.{card.until.comparison.name}.{card.until.threshold}")
+  }
+
+  text
+}
+
+pub fn decode(text: Str) -> Shared? {
+  // A link can come from anyone.
+  claim never panics
+
+  parts = text.split('~').list()
+  mission = try Mission.from_name(try parts.first())
+  var cards = List<Card>()
+  for part in parts[1..] { cards.push(try decode_card(part)) }
+
+  if cards.size <= most_cards { Shared { mission, cards } } else { none }
+}
+
+fn decode_card(text: Str) -> Card? {
+  words = text.split('.').list()
+  [name, number, aim, gauge, comparison, threshold] = words else return none
+  maneuver = try Maneuver.from_name(name)
+  amount = try number_within(number, maneuver.least, maneuver.most)
+  until = try decode_condition(gauge, comparison, threshold)
+  Card { maneuver, amount, aim: try Aim.from_name(aim), until }
+}
+
+fn decode_condition(name: Str, comparison: Str, number: Str) -> Condition? {
+  gauge = try Gauge.from_name(name)
+  threshold = try number_within(number, gauge.least, gauge.most)
+  Condition { gauge, comparison: try Comparison.from_name(comparison), threshold }
+}
+
+fn number_within(text: Str, least: Int, most: Int) -> Int? {
+  number = try text.to_int()
+  if least <= number <= most { number } else { none }
+}

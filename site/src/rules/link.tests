@@ -1,0 +1,13 @@
+test "any plan comes back from its link" (shared: Shared) {
+  expect decode(encode(shared)) == shared
+}
+
+test "a link that's cut short, too long or out of range is refused" {
+  card = "~burn.100.barge.fall_speed.at_most.20"
+  expect decode("fumes{card.repeat(8)}") is not none
+  expect decode("fumes{card.repeat(9)}") is none
+  expect decode("mars{card}") is none
+  expect decode("fumes~burn.100.barge.fall_sp") is none
+  expect decode("fumes~burn.101.barge.fall_speed.at_most.20") is none
+  expect decode("fumes~burn.100.barge.altitude.at_most.-1") is none
+}
