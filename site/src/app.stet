@@ -3,11 +3,12 @@ import widgets/toasts
 import widgets/tooltips
 import ./debrief { Debrief }
 import ./editor { Editor }
+import ./keys
 import ./stage { Stage }
 import ./top_bar { TopBar }
 
 view Page() {
-  <main class="app dark">
+  <main class="app dark" on.keydown={keys.press(event)}>
     <TopBar/>
     <tabs.Panel id="missions" class="mission">
       <Stage/>

@@ -3,10 +3,13 @@ import icons { Icon }
 import widgets/tabs
 import ./desk
 import ./logbook
+import ./manual { Manual }
 import ./rules/missions { Mission, fleet_size }
 import ./sharing
 
 pub view TopBar() {
+  var is_reading = false
+
   <header>
     <h1>"Landing on the " <span>"Barge"</span></h1>
     <tabs.Tabs
@@ -27,5 +30,9 @@ pub view TopBar() {
     <button class="ghost small" on.click={sharing.copy_link()}>
       <Icon name={icons.link}/>"Share"
     </button>
+    <button class="ghost small" on.click={@is_reading = true}>
+      <Icon name={icons.book_open}/>"How to play"
+    </button>
   </header>
+  if @is_reading { <Manual on.close={@is_reading = false}/> }
 }
