@@ -47,3 +47,17 @@ h2 { margin: 0; font-size: 1rem }
 
 /* A link that couldn't be copied is shown in full. */
 .toast { overflow-wrap: anywhere }
+
+/* A narrower window scrolls, with the sky at the top. */
+@media (width < 74rem) {
+  .app { display: block; height: auto }
+  .mission {
+    grid-template: "stage stage" clamp(20rem, 58svh, 40rem) "editor debrief" auto / minmax(0, 1fr) minmax(0, 1fr);
+  }
+}
+
+/* On a phone, an open debrief comes straight below the sky, so that a tap on a splash shows it. */
+@media (width < 45rem) {
+  .mission { grid-template: "stage" clamp(20rem, 56svh, 32rem) "editor" "debrief" / minmax(0, 1fr) }
+  .mission:has(.verdict) { grid-template-areas: "stage" "debrief" "editor" }
+}

@@ -37,7 +37,10 @@ fn load(chosen: Mission) {
   logbook.save_mission(chosen)
 }
 
-pub fn fly() { replay.start(@mission, @plan.cards()) }
+pub fn fly() {
+  replay.start(@mission, @plan.cards())
+  Window.scroll_into_view("stage")
+}
 
 pub fn fly_with(position: Size, until: Condition) {
   row = @plan.rows[position]

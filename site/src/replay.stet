@@ -64,6 +64,14 @@ pub fn go_to(to: Int) {
   @is_playing = false
 }
 
+// Someone who has asked for less motion arrives at the end of the replay, and can play it from
+// there.
+task spare_the_motion {
+  if prefers_stillness() { go_to(@length) }
+}
+
+pub fn prefers_stillness() -> Bool { Window.matches_media("(prefers-reduced-motion: reduce)") }
+
 // A score is only logged once it's been seen, so that the mission's tab doesn't give it away.
 task log_score {
   run while @is_over

@@ -7,6 +7,7 @@
   position: absolute;
   inset: 0.75rem auto auto 1rem;
   color: white;
+  text-shadow: 0 0 4px var(--night), 0 0 10px var(--night);
   font-variant-numeric: tabular-nums;
   pointer-events: none;
 }

@@ -9,7 +9,7 @@ import ./sky/sky { Sky }
 pub view Stage() {
   var shot = Shot.follow
 
-  <section class="stage" aria-label="Replay">
+  <section class="stage" id="stage" aria-label="Replay">
     <div class="window">
       <Sky shot={@shot}/>
       <Scoreboard/>

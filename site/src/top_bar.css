@@ -4,3 +4,13 @@ h1 span { color: #ffd23f }
 
 .missions { flex: 1 0 auto; align-self: stretch; border: none; box-shadow: none }
 small { font-size: 0.6875rem; font-variant-numeric: tabular-nums }
+
+@media (width < 74rem) {
+  header { flex-wrap: wrap }
+  h1 { flex: 1; font-size: 1rem }
+  .missions { flex-basis: 100%; order: 1; min-width: 0; overflow-x: auto }
+}
+
+@media (width < 27rem) {
+  button :global(svg) { display: none }
+}

@@ -18,6 +18,7 @@ pub view Sky(shot: Shot) {
 
   fn animate(canvas: HTMLCanvasElement) {
     pen = canvas.get_context("2d") else return
+    is_still = replay.prefers_stillness()
     var last_frame = await Window.next_frame()
     var frame = @target
     loop {
@@ -26,7 +27,7 @@ pub view Sky(shot: Shot) {
       last_frame = now
       fit_to_screen(canvas, pen)
       @camera = Camera(frame, F64(canvas.client_width), F64(canvas.client_height))
-      paint(pen, scene_of(replay.attempt, @camera), now / 1000.0)
+      paint(pen, scene_of(replay.attempt, @camera), if is_still { 0.0 } else { now / 1000.0 })
     }
   }
 

@@ -1,0 +1,32 @@
+import test_tabs { css, wait }
+import ./helpers { open_at_the_end, open_page, text_of }
+
+with test_tabs
+
+test "nothing runs off the side of a phone, a tablet or a laptop" {
+  tab = open_at_the_end()
+  tab.resize(each(340, 740, 1190), 760)
+  expect not tab.overflows_horizontally(css("html"))
+  tab.click("Booster 9: In the sea")
+  for part in ["html", ".debrief", ".cards"] { expect not tab.overflows_horizontally(css(part)) }
+}
+
+test "on a phone, flying brings the sky back into view" {
+  tab = open_page()
+  tab.resize(390, 700)
+  tab.click("Fly it again")
+  wait(1s)
+  expect tab.bounding_box(css("canvas")).y > -1.0
+}
+
+test "with reduced motion, the page opens on the result" {
+  tab = open_page()
+  tab.set_reduced_motion(true)
+  tab.reload()
+  expect tab.is_visible("Play") and text_of(tab, ".scoreboard strong") == "11"
+}
+
+test "random use doesn't break the page" {
+  set_time_limit(120s)
+  open_page().run_random_steps(80)
+}
