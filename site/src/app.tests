@@ -19,6 +19,14 @@ test "on a phone, flying brings the sky back into view" {
   expect tab.bounding_box(css("canvas")).y > -1.0
 }
 
+test "a debrief that's opened from the foot of the roster starts at its top" {
+  tab = open_at_the_end()
+  tab.resize(each(390, 1280), 600)
+  tab.click("Booster 20: Landed")
+  wait(1s)
+  expect 0.0 <= tab.bounding_box(css(".debrief h2")).y < 590.0
+}
+
 test "with reduced motion, the page opens on the result" {
   tab = open_page()
   tab.set_reduced_motion(true)

@@ -12,7 +12,7 @@ import ./wording
 pub view Report(booster: Booster) {
   descent = booster.descent
 
-  <header>
+  <header id="report" on.mount={Window.scroll_into_view("report")}>
     <button class="icon ghost small" aria-label="Back to the fleet" on.click={replay.select(none)}>
       <Icon name={icons.arrow_left}/>
     </button>

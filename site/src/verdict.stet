@@ -26,7 +26,11 @@ pub view Verdict(flight: Flight, blame: Blame?) {
     }
     // Once the cards have changed, the diagnosis is no longer about them.
     if blame is some(found) and desk.is_flown {
-      <button class="small primary" on.click={desk.fly_with(found.rerun.card, found.rerun.until)}>
+      <button
+        class="small"
+        class.primary={found.fleet_landed > replay.attempt.score().landed}
+        on.click={desk.fly_with(found.rerun.card, found.rerun.until)}
+      >
         "Make that change and fly"
       </button>
     }

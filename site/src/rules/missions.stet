@@ -21,7 +21,7 @@ pub table briefing(mission: Mission) -> Str {
   :first_light => "A gentle sea, and fuel to spare. The first draft nearly works, but one of its handovers is mistimed."
   :crosswind   => "The wind scatters the fleet, and some boosters are far heavier than others. Steer all the way down, and try the braking room gauge."
   :fumes       => "The payload was heavy, so the tanks are nearly dry. Light the engine late, and don't hang about."
-  :long_way    => "The barge is too far off to glide to. Spend one restart on getting there, and keep the other for the landing."
+  :long_way    => "The barge is far off, and a glide gets there too low and too fast. Spend one restart on an early push, and keep the other for the landing."
   :night_storm => "A gale, a heaving deck, little fuel and a single restart. A plan that lands all twenty here is worth showing off."
 }
 
