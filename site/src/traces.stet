@@ -88,10 +88,13 @@ view Strip(cards: [Card], flight: Flight, rerun: Rerun?, channel: Channel, ticks
         <circle cx={@scale.x(tick)} cy={@scale.y(flight.at(tick))} r="2.5"/>
       }
     }
-    <Cursor x={@scale.x(min(replay.tick, flight.end()))}/>
+    <Cursor scale={@scale} end={flight.end()}/>
   </svg>
 }
 
-view Cursor(x: F64) {
+// Only this view reads the replay's tick, so that the lines aren't rebuilt as it plays.
+view Cursor(scale: Plot, end: Int) {
+  x = scale.x(min(replay.tick, end))
+
   <line class="cursor" x1={x} x2={x} y1="0" y2={plot.height}/>
 }
