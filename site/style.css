@@ -18,8 +18,8 @@ h2 { margin: 0; font-size: 1rem }
 .good { color: var(--landed) }
 .bad { color: var(--lost) }
 
-:root, .app {
-  color-scheme: dark;
+/* The page is always dark, and its grays are the blues of its sky. */
+.app {
   --background: var(--night);
   --card: var(--panel);
   --popover: var(--panel);
@@ -27,11 +27,9 @@ h2 { margin: 0; font-size: 1rem }
   --secondary: #1d263e;
   --accent: #232d49;
   --border: var(--rule);
-  --input: #566285;
+  --input: #6b789e;
   --muted-foreground: #a3aec7;
-}
 
-.app {
   display: grid;
   grid-template: auto minmax(0, 1fr) / minmax(0, 1fr);
   height: 100dvh;

@@ -4,11 +4,11 @@ import ./engine { least_throttle }
 import ./instruments { Gauge, Readings }
 
 // A card's amount is an angle, a throttle or a fall speed, from `least` to `most`.
-pub table Maneuver | label: Str | unit: Str | least: Int     | most: Int | is_powered: Bool {
-  coast            | "Coast"    | ""        | 0              | 0         | false
-  lean             | "Lean"     | "°"       | 1              | 25        | false
-  burn             | "Burn"     | "%"       | least_throttle | 100       | true
-  descend          | "Descend"  | " m/s"    | 1              | 60        | true
+pub table Maneuver | label: Str | unit: Str | least: Int     | most: Int {
+  coast            | "Coast"    | ""        | 0              | 0
+  lean             | "Lean"     | "°"       | 1              | 25
+  burn             | "Burn"     | "%"       | least_throttle | 100
+  descend          | "Descend"  | " m/s"    | 1              | 60
 }
 
 // Where a powered card points the booster.
