@@ -95,3 +95,14 @@ test "Undo can't bring one mission's plan into another" {
   helpers.open_mission(tab, 2)
   expect tab.is_disabled("Undo")
 }
+
+test "a card's aim and comparison are flown as they were chosen" {
+  tab = open_page()
+  tab.type("Card 1 comparison", "at_least")
+  for field in ["Card 3 aim", "Card 4 aim"] { tab.type(field, "straight up") }
+
+  _ = fly_to_the_end(tab)
+  tab.click("Show me one")
+  expect tab.is_visible("Card 1 never acted, since its condition was already true.")
+  expect text_of(tab, ".limits div:last-child .reading") == "0.0°"
+}

@@ -63,3 +63,15 @@ test "the selected booster stands solid where it landed" {
   expect color_at(tab, 356.0 + 4.2 * 5.086, 127.0) == (244, 247, 255)
   expect color_at(tab, 356.0 - 3.2 * 5.086, 127.0) != (244, 247, 255)
 }
+
+test "a trail reaches its splash in the color of the card that was in control" {
+  tab = open_at_the_end()
+
+  // Booster 6 had got as far as the pink Descend, and booster 9 was still on the orange Burn.
+  click_at(tab, 627.0, -6.0)
+  wait(400ms)
+  expect color_at(tab, 617.0, 3.0) == (245, 138, 216)
+  click_at(tab, 92.0, -6.0)
+  wait(400ms)
+  expect color_at(tab, 82.0, 3.0) == (255, 166, 61)
+}
