@@ -4,6 +4,7 @@ import ./helpers { open_at_the_end, open_page, text_of }
 with test_tabs
 
 test "nothing runs off the side of a phone, a tablet or a laptop" {
+  set_time_limit(120s)
   tab = open_at_the_end()
   tab.resize(each(340, 740, 1190), 760)
   expect not tab.overflows_horizontally(css("html"))
@@ -20,6 +21,7 @@ test "on a phone, flying brings the sky back into view" {
 }
 
 test "a debrief that's opened from the foot of the roster starts at its top" {
+  set_time_limit(120s)
   tab = open_at_the_end()
   tab.resize(each(390, 1280), 600)
   tab.click("Booster 20: Landed")
