@@ -46,8 +46,16 @@ pub fn Readings.on(self, gauge: Gauge) -> Int {
 // This rounds away from zero, so rounding never brings a booster inside a limit, and the altitude
 // only reads zero on contact.
 pub fn to_tenths(value: F64) -> Int {
+  claim is_reading_of(result, value)
+
   size = (value.abs() * 10.0).ceil().to_int() else panic("a reading isn't finite")
   if value < 0.0 { -size } else { size }
+}
+
+// A true reading is its value in tenths, with any fraction rounded away from zero.
+pub spec fn is_reading_of(tenths: Int, value: F64) -> Bool {
+  size = (value.abs() * 10.0).ceil().to_int() else return false
+  tenths == (if value < 0.0 { -size } else { size })
 }
 
 pub fn from_tenths(tenths: Int) -> F64 { F64(tenths) / 10.0 }

@@ -1,5 +1,6 @@
 // What counts as a landing.
 import ./instruments { Gauge, Readings }
+import ./physics { Body, are_true_of }
 
 // The deck runs this many meters to each side. Only its middle part counts for a landing.
 pub const deck_reach = 45
@@ -30,4 +31,26 @@ pub spec fn is_safe_touchdown(readings: Readings) -> Bool {
     and -30 <= readings.drift <= 30
     and -50 <= readings.tilt <= 50
     and -250 <= readings.offset <= 250
+}
+
+// The rule once more, of the booster itself, in meters and degrees that haven't been rounded.
+pub spec fn is_safe_on(deck: Body, body: Body) -> Bool {
+  body.y - deck.y <= 0.0
+    and deck.vy - body.vy <= 5.0
+    and (body.vx - deck.vx).abs() <= 3.0
+    and body.tilt.abs() <= 5.0
+    and (body.x - deck.x).abs() <= 25.0
+}
+
+// Rounding never saves a booster that's outside a limit, or loses one that's within them all.
+pub proof fn rounding_is_fair(readings: Readings, body: Body, deck: Body) {
+  require are_true_of(readings, body, deck)
+  claim is_safe_touchdown(readings) == is_safe_on(deck, body)
+
+  // Even the least gap above the deck reads as a whole tenth.
+  gap = body.y - deck.y
+  if gap > 0.0 {
+    prove max(gap, 0.0).abs() * 10.0 >= gap
+    prove (max(gap, 0.0).abs() * 10.0).ceil() >= 1.0
+  }
 }

@@ -2,7 +2,7 @@
 // leaning one way always pushes the booster that way, whether the air or the engine does the work.
 import math { tau }
 import ./engine { Fuel, Restarts }
-import ./instruments { Readings, from_tenths, ticks_per_second, to_tenths }
+import ./instruments { Readings, from_tenths, is_reading_of, ticks_per_second, to_tenths }
 
 pub const gravity = 9.81
 const tick_seconds = 1.0 / F64(ticks_per_second)
@@ -71,6 +71,7 @@ pub fn Body.advance(edit self, sea_level_wind: F64, fuel: Fuel, burned: Fuel) {
 
 pub fn read_instruments(descent: Descent, body: Body, tick: Int, fuel: Fuel) -> Readings {
   claim result.clock == tick and result.fuel == fuel
+  claim are_true_of(result, body, descent.deck_at(F64(tick) * tick_seconds))
 
   deck = descent.deck_at(F64(tick) * tick_seconds)
   altitude = max(body.y - deck.y, 0.0)
@@ -85,6 +86,15 @@ pub fn read_instruments(descent: Descent, body: Body, tick: Int, fuel: Fuel) -> 
     tilt: to_tenths(body.tilt),
     fuel,
   }
+}
+
+// The five readings that a landing is judged by are those of this body, seen from this deck.
+pub spec fn are_true_of(readings: Readings, body: Body, deck: Body) -> Bool {
+  is_reading_of(readings.altitude, max(body.y - deck.y, 0.0))
+    and is_reading_of(readings.fall_speed, deck.vy - body.vy)
+    and is_reading_of(readings.offset, body.x - deck.x)
+    and is_reading_of(readings.drift, body.vx - deck.vx)
+    and is_reading_of(readings.tilt, body.tilt)
 }
 
 // This allows for drag, but not for the booster getting lighter, so it's a little cautious.
