@@ -4,8 +4,8 @@ import ./autopilot { Command }
 import ./cards { Card, holds }
 import ./engine { Engine, Fuel, fuel_per_percent }
 import ./instruments { Gauge, Readings, ticks_per_second }
-import ./landing { is_landing, is_safe_touchdown, is_touching }
-import ./physics { Descent, read_instruments }
+import ./landing { is_landing, is_safe_on, is_safe_touchdown, is_touching, rounding_is_fair }
+import ./physics { Body, Descent, are_true_of, read_instruments }
 
 // A booster runs dry and falls long before this. It's here so that every flight plainly ends.
 pub const last_tick = Gauge.clock.most * ticks_per_second
@@ -41,6 +41,10 @@ pub fn fly(cards: [Card], descent: Descent) -> Flight {
   claim result.has_landed == is_safe_touchdown(result.touchdown())
   claim every tick in 0..result.end() { result.samples[tick].readings.altitude > 0 }
 
+  // Every reading is true of a booster whose only thrust came from the fuel that the log burned.
+  claim every tick in 0..result.samples.size { is_read_truly(cards, descent, result.samples, tick) }
+  claim result.has_landed == ends_safely(cards, descent, result)
+
   var body = descent.start, engine = Engine(descent.fuel, descent.restarts)
   var samples = List<Sample>(), phase: Size = 0
   loop {
@@ -49,10 +53,13 @@ pub fn fly(cards: [Card], descent: Descent) -> Flight {
     invariant samples.sum(sample => sample.burned) == descent.fuel - engine.fuel
     invariant ignitions(samples) == descent.restarts - engine.restarts_left
     invariant engine.is_lit == ends_lit(samples)
+    invariant identical(body, body_after(cards, descent, samples))
+    invariant every tick in 0..samples.size { is_read_truly(cards, descent, samples, tick) }
 
     readings = read_instruments(descent, body, samples.size, engine.fuel)
     phase = hand_over(cards, phase, readings)
     if is_touching(readings) or samples.size >= last_tick {
+      proof rounding_is_fair(readings, body, deck_for(descent, readings))
       samples.push(Sample { readings, phase })
       return Flight { samples, has_landed: is_landing(readings) }
     }
@@ -119,6 +126,40 @@ spec fn ignitions(samples: [Sample]) -> Int {
 
 spec fn ends_lit(samples: [Sample]) -> Bool {
   samples.size > 0 and samples[samples.size - 1].burned > 0
+}
+
+spec fn is_read_truly(cards: [Card], descent: Descent, samples: [Sample], tick: Int) -> Bool {
+  require 0 <= tick < samples.size
+
+  readings = samples[tick].readings
+  readings.clock == tick
+    and readings.fuel == descent.fuel - samples[..tick].sum(sample => sample.burned)
+    and are_true_of(
+      readings,
+      body_after(cards, descent, samples[..tick]),
+      deck_for(descent, readings),
+    )
+}
+
+spec fn ends_safely(cards: [Card], descent: Descent, flight: Flight) -> Bool {
+  body = body_after(cards, descent, flight.samples[..flight.end()])
+  is_safe_on(deck_for(descent, flight.touchdown()), body)
+}
+
+spec fn deck_for(descent: Descent, readings: Readings) -> Body {
+  descent.deck_at(F64(readings.clock) * 0.1)
+}
+
+// Where these ticks leave the booster, worked out from the log alone. In each, the card in control
+// steers it, the fuel that was burned pushes it, and the fuel that's left weighs it down.
+spec fn body_after(cards: [Card], descent: Descent, samples: [Sample]) -> Body {
+  Sample { readings, phase, burned, .. } = samples.last() else return descent.start
+  var body = body_after(cards, descent, samples[..samples.size - 1])
+  body.turn_toward(
+    if phase < cards.size { autopilot.command(cards[phase], readings).tilt } else { 0.0 }
+  )
+  body.advance(descent.wind, max(readings.fuel - burned, 0), burned)
+  body
 }
 
 // The tick of the touchdown.

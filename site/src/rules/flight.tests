@@ -50,6 +50,21 @@ test "a booster that runs dry falls the rest of the way" {
   expect flight.touchdown().fuel == 0 and not flight.has_landed
 }
 
+test "the last drop in the tank gives only its own share of thrust" {
+  fall_speeds = [0, 30, 150, 300].map(fuel => {
+    fly([burn(100, :upright, touchdown)], Descent { ..from_a_hover, fuel })
+      .at(1).readings.fall_speed
+  })
+
+  // In a tick, gravity adds 0.981 m/s, and each kilogram that's burned takes off 0.112 m/s.
+  expect fall_speeds == [10, 7, -7, -24]
+}
+
+test "a burn that's refused gives no thrust" {
+  descent = each(Descent { ..from_a_hover, fuel: 0 }, Descent { ..from_a_hover, restarts: 0 })
+  expect fly([burn(100, :upright, touchdown)], descent).touchdown() == fly([], descent).touchdown()
+}
+
 test "a full burn stops the fall a little above what the braking room said" {
   cards = [coast(at_most(:braking_room, 100)), burn(100, :upright, at_most(:fall_speed, 0))]
   flight = fly(cards, from_a_hover)

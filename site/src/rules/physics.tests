@@ -42,3 +42,20 @@ test "the deck's speeds are the rates at which it really moves" (tick: u8, phase
 test "a descent's phase says where in its wave the deck starts" {
   expect Descent { ..heaving, wave_phase: tau / 4.0 }.deck_at(0.0).y.is_near(2.0, 1e-9)
 }
+
+test "a kilogram of fuel gives a push of 2,800 newton-seconds, along the booster" {
+  var body = Body { y: 100.0, tilt: 30.0 }
+  body.advance(0.0, 30_000, 100)
+
+  // 10 kg changes the speed of 28 t by 1 m/s, and gravity takes 0.981 m/s off the upward part.
+  expect body.vx.is_near(0.5, 1e-6) and body.vy.is_near(0.866025 - 0.981, 1e-6)
+  expect body.x.is_near(0.05, 1e-6) and body.y.is_near(99.9885025, 1e-6)
+}
+
+test "a booster turns two degrees in a tick, and doesn't overshoot" {
+  var body = Body {}
+  for (target, reached) in [(5.0, 2.0), (5.0, 4.0), (5.0, 5.0), (-15.0, 3.0)] {
+    body.turn_toward(target)
+    expect body.tilt == reached
+  }
+}
