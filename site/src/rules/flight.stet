@@ -37,6 +37,9 @@ pub fn fly(cards: [Card], descent: Descent) -> Flight {
   claim result.touchdown().fuel >= 0
   claim ignitions(result.samples) <= descent.restarts
 
+  // An engine that never lit would keep those rules too. It refuses only when it has to.
+  claim every tick in 0..result.end() { is_obeyed(cards, descent, result.samples, tick) }
+
   // A landing meets every limit at once, at the first contact.
   claim result.has_landed == is_safe_touchdown(result.touchdown())
   claim every tick in 0..result.end() { result.samples[tick].readings.altitude > 0 }
@@ -53,6 +56,7 @@ pub fn fly(cards: [Card], descent: Descent) -> Flight {
     invariant samples.sum(sample => sample.burned) == descent.fuel - engine.fuel
     invariant ignitions(samples) == descent.restarts - engine.restarts_left
     invariant engine.is_lit == ends_lit(samples)
+    invariant every tick in 0..samples.size { is_obeyed(cards, descent, samples, tick) }
     invariant identical(body, body_after(cards, descent, samples))
     invariant every tick in 0..samples.size { is_read_truly(cards, descent, samples, tick) }
 
@@ -115,6 +119,21 @@ spec fn phase_before(samples: [Sample], tick: Int) -> Int {
 
 spec fn is_powered(cards: [Card], phase: Size) -> Bool {
   phase < cards.size and cards[phase].maneuver is :burn | :descend
+}
+
+// A powered card gets thrust unless the fuel or the restarts are spent, and a Burn gets its own
+// throttle, or else the last of the fuel.
+spec fn is_obeyed(cards: [Card], descent: Descent, samples: [Sample], tick: Int) -> Bool {
+  require 0 <= tick < samples.size
+
+  Sample { readings, phase, burned, is_refused } = samples[tick]
+  if not is_powered(cards, phase) { return not is_refused }
+  can_light = ends_lit(samples[..tick]) or ignitions(samples[..tick]) < descent.restarts
+  if readings.fuel == 0 or not can_light { return is_refused and burned == 0 }
+  card = cards[phase]
+  not is_refused
+    and burned > 0
+    and (card.maneuver != :burn or burned == min(3 * card.amount, readings.fuel))
 }
 
 // Counts the ticks that burn fuel when the tick before didn't.
