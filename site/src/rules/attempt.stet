@@ -1,7 +1,7 @@
 // An attempt is one plan, flown by all of a mission's boosters.
 import json { Json }
 import ./cards { Card }
-import ./flight { Flight, fly }
+import ./flight { Flight, fly, is_judged_by_the_limits, keeps_to_its_cards, keeps_to_its_engine }
 import ./missions { Mission }
 import ./physics { Descent }
 
@@ -15,8 +15,20 @@ pub type Attempt {
   pub readonly cards: List<Card>,
   pub readonly boosters: List<Booster>,
 }
+  claim @boosters.size == 20 and every i, booster in @boosters { booster.number == i + 1 }
+  // The three rules hold of whatever the page shows and scores.
+  claim every booster in @boosters { keeps_to_its_cards(booster.flight, @cards) }
+  claim every booster in @boosters {
+    keeps_to_its_engine(booster.flight, booster.descent.fuel, @mission.restarts)
+  }
+  claim every booster in @boosters { is_judged_by_the_limits(booster.flight) }
+  // So does all else that `fly` claims, since each booster flew these cards on its own descent.
+  claim every i, booster in @boosters { identical(booster.descent, @mission.descents()[i]) }
+  claim every booster in @boosters { booster.flight == fly(@cards, booster.descent) }
 
 pub fn Attempt.new(mission: Mission, cards: [Card]) -> Attempt {
+  claim result.mission == mission and result.cards == cards
+
   var boosters = List<Booster>()
   for i, descent in mission.descents() {
     boosters.push(Booster { number: i + 1, descent, flight: fly(cards, descent) })

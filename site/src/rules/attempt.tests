@@ -48,3 +48,25 @@ test "so do the plans that stay up longest" {
   attempt = Attempt(each(Mission.all), [card])
   expect attempt.boosters.all(booster => booster.flight.touchdown().altitude == 0)
 }
+
+test "a mission's boosters light as often as it has restarts, and no more" {
+  (mission, restarts) = each(
+    (Mission.first_light, 3),
+    (Mission.crosswind, 2),
+    (Mission.fumes, 1),
+    (Mission.long_way, 2),
+    (Mission.night_storm, 1),
+  )
+
+  // The plan asks for four burns, which begin two seconds apart.
+  cards = List.filled_by(8, i => {
+    until = at_least(:clock, i + 1)
+    if i % 2 == 0 { burn(25, :upright, until) } else { coast(until) }
+  })
+
+  for booster in Attempt(mission, cards).boosters {
+    for i in 0..4 {
+      expect (booster.flight.at(i * 20).burned > 0) == (i < restarts)
+    }
+  }
+}

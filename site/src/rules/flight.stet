@@ -26,23 +26,35 @@ pub fn Sample.throttle(self) -> Int { @burned / fuel_per_percent }
 pub type Flight { pub readonly samples: List<Sample>, pub readonly has_landed: Bool }
   where samples.size > 0
 
+// A phase ends at the first tick when its condition is true, and its burn ends with it.
+pub spec fn keeps_to_its_cards(flight: Flight, cards: [Card]) -> Bool {
+  samples = flight.samples
+  (every tick in 0..samples.size { is_handed_over_on_time(cards, samples, tick) })
+    and (every sample in samples { sample.burned == 0 or is_powered(cards, sample.phase) })
+}
+
+// The engine never burns without fuel, or exceeds its restarts.
+pub spec fn keeps_to_its_engine(flight: Flight, fuel: Int, restarts: Int) -> Bool {
+  (every sample in flight.samples { sample.burned <= sample.readings.fuel })
+    and flight.samples.sum(sample => sample.burned) == fuel - flight.touchdown().fuel
+    and flight.touchdown().fuel >= 0
+    and ignitions(flight.samples) <= restarts
+}
+
+// A landing meets every limit at once, at the first contact.
+pub spec fn is_judged_by_the_limits(flight: Flight) -> Bool {
+  flight.has_landed == is_safe_touchdown(flight.touchdown())
+    and (every tick in 0..flight.end() { flight.samples[tick].readings.altitude > 0 })
+}
+
 pub fn fly(cards: [Card], descent: Descent) -> Flight {
-  // A phase ends at the first tick when its condition is true, and its burn ends with it.
-  claim every tick in 0..result.samples.size { is_handed_over_on_time(cards, result.samples, tick) }
-  claim every sample in result.samples { sample.burned == 0 or is_powered(cards, sample.phase) }
+  claim keeps_to_its_cards(result, cards)
+  claim keeps_to_its_engine(result, descent.fuel, descent.restarts)
+  claim is_judged_by_the_limits(result)
 
-  // The engine never burns without fuel, or exceeds its restarts.
-  claim every sample in result.samples { sample.burned <= sample.readings.fuel }
-  claim result.samples.sum(sample => sample.burned) == descent.fuel - result.touchdown().fuel
-  claim result.touchdown().fuel >= 0
-  claim ignitions(result.samples) <= descent.restarts
-
-  // An engine that never lit would keep those rules too. It refuses only when it has to.
+  // A flight that gave up early, or never lit its engine, would keep those rules too.
+  claim result.touchdown().altitude <= 0 or result.end() >= 1800
   claim every tick in 0..result.end() { is_obeyed(cards, descent, result.samples, tick) }
-
-  // A landing meets every limit at once, at the first contact.
-  claim result.has_landed == is_safe_touchdown(result.touchdown())
-  claim every tick in 0..result.end() { result.samples[tick].readings.altitude > 0 }
 
   // Every reading is true of a booster whose only thrust came from the fuel that the log burned.
   claim every tick in 0..result.samples.size { is_read_truly(cards, descent, result.samples, tick) }
@@ -52,6 +64,7 @@ pub fn fly(cards: [Card], descent: Descent) -> Flight {
   var samples = List<Sample>(), phase: Size = 0
   loop {
     invariant every tick in 0..samples.size { is_handed_over_on_time(cards, samples, tick) }
+    invariant every sample in samples { sample.burned == 0 or is_powered(cards, sample.phase) }
     invariant phase == phase_before(samples, samples.size) and phase <= cards.size
     invariant samples.sum(sample => sample.burned) == descent.fuel - engine.fuel
     invariant ignitions(samples) == descent.restarts - engine.restarts_left
@@ -65,6 +78,7 @@ pub fn fly(cards: [Card], descent: Descent) -> Flight {
     if is_touching(readings) or samples.size >= last_tick {
       proof rounding_is_fair(readings, body, deck_for(descent, readings))
       samples.push(Sample { readings, phase })
+      prove every tick in 0..samples.size { is_handed_over_on_time(cards, samples, tick) }
       return Flight { samples, has_landed: is_landing(readings) }
     }
 
