@@ -70,3 +70,15 @@ test "a mission's boosters light as often as it has restarts, and no more" {
     }
   }
 }
+
+fn solutions_score(mission: Mission) -> Score { Attempt(mission, solution(mission)).score() }
+
+// These were recorded, and not worked out by hand. If one changes then so has its mission, and the
+// best scores that people have saved can no longer be compared with new ones.
+test solutions_score {
+  :first_light => Score { landed: 20, spare_fuel: 2351 }
+  :crosswind   => Score { landed: 20, spare_fuel: 2002 }
+  :fumes       => Score { landed: 20, spare_fuel: 314 }
+  :long_way    => Score { landed: 20, spare_fuel: 1877 }
+  :night_storm => Score { landed: 20, spare_fuel: 931 }
+}

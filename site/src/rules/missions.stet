@@ -17,6 +17,11 @@ pub table Mission | title: Str | wind: F64 | swell: F64 | least_fuel: Int | most
   night_storm | "Night storm"   | 18.0 | 3.0 | 3100 | 3900 | 1
 }
 
+// The restarts again, as README.md gives them. Every other claim takes its limit from the table.
+claim Mission.first_light.restarts == 3
+claim Mission.crosswind.restarts == 2 and Mission.long_way.restarts == 2
+claim Mission.fumes.restarts == 1 and Mission.night_storm.restarts == 1
+
 pub table briefing(mission: Mission) -> Str {
   :first_light => "A gentle sea, and fuel to spare. The first draft nearly works, but one of its handovers is mistimed."
   :crosswind   => "The wind scatters the fleet, and some boosters are far heavier than others. Steer all the way down, and try the braking room gauge."
