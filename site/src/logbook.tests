@@ -1,4 +1,4 @@
-import test_tabs
+import test_tabs { BrowserTab }
 import ./helpers { enter, fly_to_the_end, headings, open_mission, open_page, text_of }
 
 with test_tabs
@@ -15,6 +15,41 @@ test "a score is logged once it's been seen, and a worse one doesn't replace it"
   expect fly_to_the_end(tab) == "0"
   tab.reload()
   expect text_of(tab, "[role=tab] small") == "11/20"
+}
+
+// Wins First light by a link, and returns what's said of the best score. Braking with more room
+// takes more fuel.
+fn fly_shared_win(tab: BrowserTab, braking_room: Int) -> Text {
+  lean = "lean.25.barge.braking_room.at_most.{braking_room}"
+  landing = "burn.100.barge.fall_speed.at_most.10~descend.4.against_drift.altitude.at_most.0"
+  tab.visit("/#first_light~{lean}~{landing}")
+  tab.click("Skip to the end")
+  expect text_of(tab, ".scoreboard strong") == "20"
+  text_of(tab, ".facts")
+}
+
+test "a shared plan's score counts, and a tie goes to the one with more fuel left" {
+  tab = open_page()
+  best = "The engine has 3 restarts. Your best is 20 landed, with 2,351 kg left on average."
+  first = fly_shared_win(tab, 10)
+  expect first.contains("Your best is 20 landed") and first != best
+  expect fly_shared_win(tab, 0) == best
+  expect fly_shared_win(tab, 10) == best
+}
+
+test "each mission gives its own restarts, and a replay that's left early logs no score" {
+  tab = open_page()
+  for (number, restarts) in [
+    (2, "2 restarts"), (3, "1 restart"), (4, "2 restarts"), (5, "1 restart"),
+  ] {
+    open_mission(tab, number)
+    expect text_of(tab, ".facts") == "The engine has {restarts}."
+  }
+
+  expect text_of(tab, "[role=tab] small") == ""
+  tab.click("Skip to the end")
+  expect text_of(tab, "[role=tab] small") == "0/20"
+  expect text_of(tab, "[role=tab]:nth-child(5) small") == "0/20"
 }
 
 test "the next step is a loss to look at, or after a win, the next mission" {
@@ -49,6 +84,17 @@ test "two tabs on different missions don't lose each other's plans" {
   expect headings(first) == "1. Lean | 2. Burn"
   open_mission(first, 1)
   expect headings(first) == "1. Lean | 2. Burn | 3. Descend"
+}
+
+test "two tabs on one mission keep the later edit, and the better score" {
+  (first, second) = (open_page(), open_page())
+  enter(first, "Card 1 threshold", "2400")
+  second.click("Remove card 3")
+  expect fly_to_the_end(first) == "20"
+  expect fly_to_the_end(second) == "0"
+  first.reload()
+  expect headings(first) == "1. Coast | 2. Lean | 3. Descend"
+  expect text_of(first, "[role=tab] small") == "20/20"
 }
 
 test "a saved card that's out of range gives way to the first draft" {

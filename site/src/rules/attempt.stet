@@ -2,6 +2,7 @@
 import json { Json }
 import ./cards { Card }
 import ./flight { Flight, fly, is_judged_by_the_limits, keeps_to_its_cards, keeps_to_its_engine }
+import ./landing { is_safe_touchdown }
 import ./missions { Mission }
 import ./physics { Descent }
 
@@ -37,14 +38,28 @@ pub fn Attempt.new(mission: Mission, cards: [Card]) -> Attempt {
   Attempt { mission, cards, boosters }
 }
 
-pub fn Attempt.booster(self, number: Int) -> read Booster { @boosters[number - 1] }
+pub fn Attempt.booster(self, number: Int) -> read Booster {
+  claim result.number == number
+
+  @boosters[number - 1]
+}
 
 // The tick at which the last booster comes down.
-pub fn Attempt.end(self) -> Int { @boosters.map(booster => booster.flight.end()).max() else 0 }
+pub fn Attempt.end(self) -> Int {
+  claim every booster in @boosters { booster.flight.end() <= result }
+  claim any booster in @boosters { booster.flight.end() == result }
+
+  @boosters.map(booster => booster.flight.end()).max() else 0
+}
+
+spec fn is_safe(booster: Booster) -> Bool { is_safe_touchdown(booster.flight.touchdown()) }
 
 pub data Tally { landed: Int, lost: Int }
 
 pub fn Attempt.tally_at(self, tick: Int) -> Tally {
+  claim result.landed == @boosters.count(it => it.flight.end() <= tick and is_safe(it))
+  claim result.lost == @boosters.count(it => it.flight.end() <= tick and not is_safe(it))
+
   down = @boosters.count(booster => booster.is_down_at(tick))
   landed = @boosters.count(booster => booster.is_down_at(tick) and booster.flight.has_landed)
   Tally { landed, lost: down - landed }
@@ -61,6 +76,10 @@ pub Score is Ordered
 pub Score is Json
 
 pub fn Attempt.score(self) -> Score {
+  spec fuel = @boosters.filter(is_safe).sum(booster => booster.flight.touchdown().fuel)
+  claim result.landed == @boosters.count(is_safe)
+  claim result.spare_fuel == if result.landed == 0 { 0 } else { fuel / (10 * result.landed) }
+
   fuel_left = @boosters.filter_map(booster => {
     if booster.flight.has_landed { some(booster.flight.touchdown().fuel) } else { none }
   })

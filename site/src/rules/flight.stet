@@ -205,6 +205,9 @@ pub fn Flight.at(self, tick: Size) -> Sample { @samples[min(tick, @end())] }
 
 // The tick at which a card handed over, or none if the flight ended first.
 pub fn Flight.handover(self, card: Size) -> Size? {
+  claim if result is some(tick) { tick < @samples.size and @samples[tick].phase > card }
+  claim every tick in 0..(result else @samples.size) { @samples[tick].phase <= card }
+
   @samples.find_where(sample => sample.phase > card)
 }
 
