@@ -28,11 +28,7 @@ pub live clock = min(@tick, @attempt.end())
 pub live tally = @attempt.tally_at(@tick)
 pub live is_over = @tick >= @attempt.end()
 
-pub live blame = if @selected is some(number) {
-  diagnose(@attempt, @attempt.booster(number))
-} else {
-  none
-}
+pub live blame = if @selected is some(number) { diagnose(@attempt, number) } else { none }
 
 pub fn start(mission: Mission, cards: [Card]) {
   @attempt = Attempt(mission, cards)

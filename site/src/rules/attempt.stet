@@ -84,5 +84,7 @@ pub fn Attempt.score(self) -> Score {
     if booster.flight.has_landed { some(booster.flight.touchdown().fuel) } else { none }
   })
 
+  prove fuel_left.sum() == @boosters.filter(is_safe).sum(booster => booster.flight.touchdown().fuel)
+  prove fuel_left.sum() >= 0
   Score { landed: fuel_left.size, spare_fuel: fuel_left.sum() / max(fuel_left.size, 1) / 10 }
 }

@@ -11,7 +11,7 @@ const sound_plan = [
 
 fn verdict_with(card: Size, until: Condition, number: Int) -> (Size, Timing)? {
   attempt = Attempt(:first_light, with_condition(sound_plan, card, until))
-  blame = try diagnose(attempt, attempt.booster(number))
+  blame = try diagnose(attempt, number)
   expect blame.rerun.flight.has_landed
   (blame.rerun.card, blame.timing)
 }
@@ -31,14 +31,14 @@ test "a handover that never came is too late" {
 
 test "a plan with no burn in it can't be blamed on a handover" {
   attempt = Attempt(:first_light, [coast(touchdown)])
-  expect diagnose(attempt, attempt.booster(1)) is none
+  expect diagnose(attempt, 1) is none
 }
 
 test "whatever a diagnosis promises comes true when the changed plan is flown" {
   mission = each(Mission.all)
   number = each(1, 7, 15)
   attempt = Attempt(mission, mission.first_draft())
-  blame = diagnose(attempt, attempt.booster(number)) else return
+  blame = diagnose(attempt, number) else return
   var cards = mission.first_draft()
   cards[blame.rerun.card].until = blame.rerun.until
   again = Attempt(mission, cards)

@@ -25,6 +25,7 @@ pub fn Sample.throttle(self) -> Int { @burned / fuel_per_percent }
 // Only `fly` can make one. It has a sample for each tick, and the last is the touchdown.
 pub type Flight { pub readonly samples: List<Sample>, pub readonly has_landed: Bool }
   where samples.size > 0
+  claim @samples.size <= last_tick + 1
 
 // A phase ends at the first tick when its condition is true, and its burn ends with it.
 pub spec fn keeps_to_its_cards(flight: Flight, cards: [Card]) -> Bool {
