@@ -57,3 +57,28 @@ test "a plan that no threshold can mend gets advice instead" {
   expect text_of(tab, ".incident").starts_with("The cards ran out ")
     and tab.count(css(".advice")) == 1
 }
+
+test "a Burn far down the plan that runs too long is named, and the offer mends that card" {
+  passed_over = "~coast.0.upright.altitude.at_most.5000".repeat(3)
+  glide = "~coast.0.upright.altitude.at_most.2400~lean.20.barge.altitude.at_most.670"
+  landing = "~burn.100.barge.fall_speed.at_most.-100~descend.4.barge.altitude.at_most.0"
+  tab = open_page("/#first_light{passed_over}{glide}{landing}")
+  fly_and_debrief(tab)
+
+  // Going from a climb of 10 m/s to one of 100 m/s takes 4.5 s at 20 m/s².
+  expect text_of(tab, ".verdict h3") == "Card 6 handed over 4.5 s too late"
+  expect text_of(tab, ".blamed h3, .mistimed") == "6. Burn | handed over too late"
+  tab.click("Make that change and fly")
+  tab.click("Skip to the end")
+  expect tab.value("Card 6 threshold") == "-10" and tab.is_visible("Booster 3: Landed")
+}
+
+test "a change that doesn't save the booster says so, and comes with advice" {
+  tab = open_page()
+  helpers.open_mission(tab, 5)
+  tab.click("Skip to the end")
+  tab.click(css("[aria-label^='Booster 4:']"))
+  expect text_of(tab, ".remedy")
+    == "With fall speed ≤ -5 m/s, this booster gets nearer the limits but is still lost, and the fleet scores 0 of 20."
+  expect text_of(tab, ".advice").starts_with("It needs more steering.")
+}
