@@ -16,6 +16,9 @@ var sliding: Int? = none
 
 pub live is_flown = @plan.cards() == replay.attempt.cards
 
+// Otherwise a debrief could offer its change to another mission's plan.
+tested claim @mission == replay.attempt.mission
+
 pub fn open(chosen: Mission) {
   if chosen == @mission { return }
   load(chosen)

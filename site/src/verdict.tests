@@ -34,6 +34,18 @@ test "the debrief outlasts an edit, but its offer doesn't" {
   expect not tab.is_visible("Make that change and fly") and tab.count(css(".blamed")) == 0
 }
 
+test "the offer mends the right card after an earlier one has been removed" {
+  tab = open_page()
+  tab.click("Remove card 1")
+  enter(tab, "Card 3 threshold", "200")
+  fly_and_debrief(tab)
+  expect text_of(tab, ".blamed h3") == "3. Descend"
+  tab.click("Make that change and fly")
+  tab.click("Skip to the end")
+  expect helpers.headings(tab) == "1. Lean | 2. Burn | 3. Descend"
+  expect tab.value("Card 2 threshold") == "15" and tab.is_visible("Booster 3: Landed")
+}
+
 test "a landing blames nothing" {
   tab = open_at_the_end()
   tab.click("Booster 2: Landed")

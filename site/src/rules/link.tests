@@ -11,3 +11,12 @@ test "a link that's cut short, too long or out of range is refused" {
   expect decode("fumes~burn.101.barge.fall_speed.at_most.20") is none
   expect decode("fumes~burn.100.barge.altitude.at_most.-1") is none
 }
+
+test "a link's amounts are held to each card's range" {
+  (name, least, most) =
+    each(("coast", 0, 0), ("lean", 1, 25), ("burn", 25, 100), ("descend", 1, 60))
+  for amount in -1..=101 {
+    is_accepted = decode("fumes~{name}.{amount}.barge.clock.at_least.7") is not none
+    expect is_accepted == (least <= amount <= most)
+  }
+}

@@ -27,3 +27,12 @@ test "a full plan takes no more cards" {
 
   expect plan.rows.size == 8 and plan.is_full()
 }
+
+test "an edit follows its card after a move, and one to a card that's gone does nothing" {
+  var plan = plan_of([:coast, :lean, :burn])
+  plan.move(2, 0)
+  plan.set(0, fresh_card(:descend))
+  plan.remove(1)
+  plan.set(1, fresh_card(:coast))
+  expect outline(plan) == "burn2 descend0"
+}
