@@ -22,6 +22,14 @@ test "the tally counts a booster only once it's down" {
   expect attempt.tally_at(attempt.end()) == Tally { landed: 20, lost: 0 }
 }
 
+test "each booster is counted once at every tick, either on a card or in the tally" {
+  attempt = Attempt(:first_light, Mission.first_light.first_draft())
+  for tick in 0..=attempt.end() {
+    tally = attempt.tally_at(tick)
+    expect [0, 1, 2, 3].sum(card => attempt.flying_on(card, tick)) + tally.landed + tally.lost == 20
+  }
+}
+
 test "an attempt that lands nothing has no fuel to spare" {
   expect Attempt(:fumes, [coast(touchdown)]).score() == Score { landed: 0, spare_fuel: 0 }
 }

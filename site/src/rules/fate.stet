@@ -14,6 +14,14 @@ pub table Fate | label: Str {
 pub fn fate_of(flight: Flight) -> Fate {
   claim (result == :landed) == flight.has_landed
 
+  // A loss is never named for a limit that it met, and only a miss of the whole deck is a splash.
+  spec last = flight.touchdown()
+  claim if result == :off_the_mark { not -250 <= last.offset <= 250 }
+  claim if result == :too_fast { last.fall_speed > 50 }
+  claim if result == :skidded { not -30 <= last.drift <= 30 }
+  claim if result == :tipped { not -50 <= last.tilt <= 50 }
+  claim if last.altitude <= 0 { (result == :splashed) == (not -450 <= last.offset <= 450) }
+
   if flight.has_landed { return :landed }
   if flight.touchdown().on(:distance) > deck_reach * 10 { return :splashed }
 

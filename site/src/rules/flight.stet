@@ -26,6 +26,7 @@ pub fn Sample.throttle(self) -> Int { @burned / fuel_per_percent }
 pub type Flight { pub readonly samples: List<Sample>, pub readonly has_landed: Bool }
   where samples.size > 0
   claim @samples.size <= last_tick + 1
+  claim @has_landed == is_safe_touchdown(@samples[@samples.size - 1].readings)
 
 // A phase ends at the first tick when its condition is true, and its burn ends with it.
 pub spec fn keeps_to_its_cards(flight: Flight, cards: [Card]) -> Bool {
@@ -216,6 +217,12 @@ pub fn Flight.handover(self, card: Size) -> Size? {
 pub data Stretch { key phase: Size, from: Size, to: Size }
 
 pub fn Flight.stretches(self) -> List<Stretch> {
+  claim result.sum(stretch => stretch.to - stretch.from) == @end()
+  claim every i in 1..result.size { result[i - 1].to == result[i].from }
+  claim every stretch in result {
+    every tick in stretch.from..stretch.to { @at(tick).phase == stretch.phase }
+  }
+
   var stretches = List<Stretch>(), from: Size = 0
   for tick in 1..=@end() {
     if tick == @end() or @samples[tick].phase != @samples[from].phase {

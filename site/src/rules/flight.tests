@@ -27,6 +27,7 @@ test "a card hands over at the first tick when its condition is true" {
   flight = fly([coast(at_least(:clock, 2)), burn(50, :upright, at_least(:clock, 3))], from_a_hover)
   expect flight.handover(0) == 20 and flight.handover(1) == 30
   expect [19, 20, 29, 30].map(tick => flight.at(tick).burned) == [0, 150, 150, 0]
+  expect flight.at(20).throttle() == 50
   expect flight.stretches().map(it => (it.phase, it.from, it.to))
     == [(0, 0, 20), (1, 20, 30), (2, 30, flight.end())]
 }
