@@ -50,6 +50,7 @@ test "any plan comes down before the clock runs out" (
 test "so do the plans that stay up longest" {
   card = each(
     burn(100, :upright, touchdown),
+    burn(63, :upright, touchdown),
     burn(40, :upright, touchdown),
     descend(1, :upright, touchdown),
   )

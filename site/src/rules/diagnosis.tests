@@ -116,6 +116,27 @@ test "a second look finds a window that the first sweep stepped over" {
   expect diagnose(attempt, 10)?.rerun.flight.has_landed == true
 }
 
+test "the second look goes past the first sweep's best, as well as back from it" {
+  // From 15 m/s, the first sweep tries -65, -75 and -85. Booster 2 does best at -82, and 4 at -68.
+  attempt = Attempt(:long_way, Mission.long_way.first_draft())
+  expect [2, 4].map(number => diagnose(attempt, number)?.rerun.until.threshold)
+    == [some(-82), some(-68)]
+}
+
+test "if no change lands a booster, the one that's named is the nearest that was found" {
+  mission = each(Mission.crosswind, Mission.long_way, Mission.night_storm)
+  attempt = Attempt(mission, mission.first_draft())
+  for booster in attempt.boosters {
+    blame = diagnose(attempt, booster.number) else continue
+    for card in 0..attempt.cards.size {
+      for direction in [-1, 1] {
+        found = best_rerun(attempt.cards, booster, card, direction)
+        expect miss(blame.rerun.flight) <= miss(found.flight)
+      }
+    }
+  }
+}
+
 fn miss_of(start: Body) -> F64 { miss(fly([], Descent { fuel: 0, restarts: 0, start })) }
 
 test "each limit counts alike toward a miss, and room within one doesn't make up for another" {
