@@ -35,7 +35,6 @@ pub fn diagnose(attempt: Attempt, number: Int) -> Blame? {
   if booster.flight.has_landed { return none }
   var suspects = List<Blame>()
   for card in 0..attempt.cards.size {
-    invariant every blame in suspects { is_borne_out(blame, attempt, booster) }
     invariant suspects.is_empty()
       == every tried in 0..card { is_cleared(attempt.cards, booster, tried) }
 

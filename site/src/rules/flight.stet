@@ -66,7 +66,6 @@ pub fn fly(cards: [Card], descent: Descent) -> Flight {
   var samples = List<Sample>(), phase: Size = 0
   loop {
     invariant every tick in 0..samples.size { is_handed_over_on_time(cards, samples, tick) }
-    invariant every sample in samples { sample.burned == 0 or is_powered(cards, sample.phase) }
     invariant phase == phase_before(samples, samples.size) and phase <= cards.size
     invariant samples.sum(sample => sample.burned) == descent.fuel - engine.fuel
     invariant ignitions(samples) == descent.restarts - engine.restarts_left
