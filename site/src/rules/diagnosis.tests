@@ -123,6 +123,17 @@ test "the second look goes past the first sweep's best, as well as back from it"
     == [some(-82), some(-68)]
 }
 
+test "a burn that's lit far too high on On fumes is mended, though the window is narrow" {
+  attempt = Attempt(:fumes, [
+    lean(25, at_most(:braking_room, 1350)),
+    burn(100, :barge, at_most(:fall_speed, 10)),
+    descend(4, :against_drift, touchdown),
+  ])
+
+  blame = diagnose(attempt, 1) else panic("nothing was blamed")
+  expect (blame.rerun.card, blame.timing, blame.rerun.flight.has_landed) == (0, :early, true)
+}
+
 test "if no change lands a booster, the one that's named is the nearest that was found" {
   mission = each(Mission.crosswind, Mission.long_way, Mission.night_storm)
   attempt = Attempt(mission, mission.first_draft())
