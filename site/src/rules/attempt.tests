@@ -1,13 +1,5 @@
-import ./cards { at_least, at_most, burn, coast, descend, lean, touchdown }
-
-fn solution(mission: Mission) -> List<Card> {
-  landing: List<Card> = [
-    lean(25, at_most(:braking_room, 0)),
-    burn(100, :barge, at_most(:fall_speed, 10)),
-    descend(4, if mission == :long_way { :barge } else { :against_drift }, touchdown),
-  ]
-  if mission == :long_way { [burn(100, :barge, at_least(:drift, 90))] + landing } else { landing }
-}
+import ./cards { at_least, burn, coast, descend, touchdown }
+import ./solutions { solution }
 
 test "every mission can be won, but not by its first draft" {
   mission = each(Mission.all)

@@ -1,6 +1,8 @@
+import random
 import ./cards { at_least, at_most, burn, coast, descend, lean, touchdown }
 import ./missions { Mission }
 import ./physics { Body }
+import ./solutions { solution }
 
 // This lands all twenty, so a test knows which handover is wrong: the one that it spoiled.
 const sound_plan = [
@@ -132,6 +134,26 @@ test "a burn that's lit far too high on On fumes is mended, though the window is
 
   blame = diagnose(attempt, 1) else panic("nothing was blamed")
   expect (blame.rerun.card, blame.timing, blame.rerun.flight.has_landed) == (0, :early, true)
+}
+
+// Putting the threshold back would land the booster, so there's always a remedy to find.
+test "a winning plan with any one threshold spoiled gets a change that lands the booster" (
+  seed: u16,
+) {
+  set_time_limit(120s)
+  var rng = random.new(seed)
+  for mission in Mission.all {
+    cards = solution(mission)
+    for position, card in cards {
+      gauge = card.until.gauge
+      threshold = gauge.least + rng.below(gauge.most - gauge.least + 1)
+      spoiled = with_condition(cards, position, Condition { ..card.until, threshold })
+      attempt = Attempt(mission, spoiled)
+      booster = attempt.booster(1 + rng.below(20))
+      if booster.flight.has_landed { continue }
+      expect diagnose(attempt, booster.number)?.rerun.flight.has_landed == true
+    }
+  }
 }
 
 test "if no change lands a booster, the one that's named is the nearest that was found" {
