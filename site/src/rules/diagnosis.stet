@@ -106,19 +106,24 @@ fn timing_of(actual: Size?, better: Size?) -> Timing? {
 }
 
 // A sweep's long strides can step over a narrow window, so this looks again on both sides of the
-// best threshold that the first sweep found.
+// best threshold so far, until it stops moving. It only moves to a smaller miss, so that ends.
 fn best_rerun(cards: [Card], booster: Booster, card: Size, direction: Int) -> Rerun {
   claim result.card == card
   claim result.flight == booster.flight or is_rerun_of(result, cards, booster.descent)
 
-  as_flown = Rerun { card, until: cards[card].until, flight: booster.flight }
-  rough = sweep(cards, booster.descent, as_flown, direction)
-  if rough.until == cards[card].until { return rough }
-  sweep(cards, booster.descent, sweep(cards, booster.descent, rough, -direction), direction)
+  var searched_from = cards[card].until
+  as_flown = Rerun { card, until: searched_from, flight: booster.flight }
+  var best = sweep(cards, booster.descent, as_flown, direction)
+  while best.until != searched_from {
+    searched_from = best.until
+    best = sweep(cards, booster.descent, sweep(cards, booster.descent, best, -direction), direction)
+  }
+
+  best
 }
 
 // The smallest move of a threshold that lands the booster, or else the one that gets nearest.
-fn sweep(cards: [Card], descent: Descent, start: Rerun, direction: Int) -> Rerun {
+fn sweep(cards: [Card], descent: Descent, take start: Rerun, direction: Int) -> Rerun {
   proved require start.card < cards.size
     and is_same_but_for_threshold(start.until, cards[start.card].until)
   claim result.card == start.card
