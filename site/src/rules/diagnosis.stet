@@ -58,10 +58,12 @@ pub fn diagnose(attempt: Attempt, number: Int) -> Blame? {
   suspects.min_by(blame => (miss(blame.rerun.flight), -blame.fleet_landed))
 }
 
-// What a blame says of the booster, its handover and the fleet is what happens if it's flown.
+// What a blame says of the booster, its handover and the fleet is what happens if it's flown, and
+// the booster then misses the limits by much less.
 spec fn is_borne_out(blame: Blame, attempt: Attempt, booster: Booster) -> Bool {
   Rerun { card, until, flight } = blame.rerun
   if not is_rerun_of(blame.rerun, attempt.cards, booster.descent) { return false }
+  if miss(flight) > miss(booster.flight) * 0.7 { return false }
   (actual, better) = (booster.flight.handover(card), flight.handover(card))
   fleet = Attempt(attempt.mission, with_condition(attempt.cards, card, until))
   blame.fleet_landed == fleet.score().landed and match blame.timing {
