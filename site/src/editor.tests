@@ -79,6 +79,15 @@ test "a slider's whole drag is one step of Undo" {
   expect tab.value("Card 3 throttle") == "70"
 }
 
+test "Undo brings back a throttle that was flown, after the same slider is moved again" {
+  tab = open_page()
+  tab.type("Card 3 throttle", "90")
+  tab.click("Fly the new plan")
+  tab.type("Card 3 throttle", "50")
+  tab.click("Undo")
+  expect tab.value("Card 3 throttle") == "90"
+}
+
 test "Reset can be undone, even if it was pressed twice" {
   tab = open_page()
   enter(tab, "Card 1 threshold", "2400")
