@@ -1,4 +1,4 @@
-import test_tabs
+import test_tabs { BrowserTab }
 import ./helpers { enter, fly_to_the_end, headings, open_page, text_of }
 
 with test_tabs
@@ -86,6 +86,37 @@ test "Undo brings back a throttle that was flown, after the same slider is moved
   tab.type("Card 3 throttle", "50")
   tab.click("Undo")
   expect tab.value("Card 3 throttle") == "90"
+}
+
+type Edit = slider | threshold | gauge | aim | add | remove
+
+// The second turn's edit differs from the first's.
+fn make(tab: BrowserTab, change: Edit, turn: Size) {
+  match change {
+    :slider => tab.type("Card 1 angle", ["10", "5"][turn])
+    :threshold => enter(tab, "Card 1 threshold", ["700", "800"][turn])
+    :gauge => tab.type("Card 1 gauge", ["clock", "fuel"][turn])
+    :aim => tab.type("Card 2 aim", ["straight up", "against the drift"][turn])
+    :add => tab.click("Add Coast")
+    :remove => tab.click("Remove card {3 - turn}")
+  }
+}
+
+test "whichever edits come before and after a flight, one Undo goes back to what was flown" {
+  set_time_limit(120s)
+  tab = open_page()
+  helpers.open_mission(tab, 3)
+  before = each(Edit.all)
+  for after in Edit.all {
+    make(tab, before, 0)
+    tab.click("Fly the new plan")
+    make(tab, after, 1)
+    expect tab.is_visible("Fly the new plan")
+    tab.click("Undo")
+    expect tab.is_visible("Fly it again")
+    tab.click("Undo")
+    tab.click("Fly the new plan")
+  }
 }
 
 test "Reset can be undone, even if it was pressed twice" {
