@@ -11,7 +11,7 @@ pub var mission = logbook.last_mission()
 pub var plan = Plan(logbook.cards_for(@mission))
 pub var history = undo.History<Plan>.new()
 
-// The id of the card whose slider made the latest change, if one did.
+// The id of the card whose slider made the latest change, if one did and it hasn't been flown.
 var sliding: Int? = none
 
 pub live is_flown = @plan.cards() == replay.attempt.cards
@@ -41,6 +41,7 @@ fn load(chosen: Mission) {
 }
 
 pub fn fly() {
+  @sliding = none
   replay.start(@mission, @plan.cards())
   Window.scroll_into_view("stage")
 }
