@@ -34,6 +34,26 @@ test "a change to a shared plan survives a reload" {
   expect headings(tab) == "1. Coast | 2. Burn"
 }
 
+test "Undo brings back a person's own plan after a shared one was changed, even after a reload" {
+  tab = open_page()
+  enter(tab, "Card 1 threshold", "2400")
+  tab.visit("/#first_light~coast.0.upright.clock.at_least.7")
+  tab.click("Add Burn")
+  tab.reload()
+  expect tab.is_enabled("Undo")
+  tab.click("Undo")
+  expect tab.value("Card 1 threshold") == "2400"
+}
+
+test "going back and forth by Undo and Redo doesn't make a shared plan one's own" {
+  tab = open_page(one_coast)
+  tab.click("Undo")
+  tab.click("Redo")
+  expect headings(tab) == "1. Coast"
+  tab.reload()
+  expect headings(tab) == "1. Lean | 2. Burn | 3. Descend"
+}
+
 test "a broken link says so, and leaves the plan alone" {
   tab = open_page("/#fumes~coast.0.upr")
   expect tab.is_visible("That link doesn't hold a plan that can be flown.")
