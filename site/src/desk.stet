@@ -5,7 +5,7 @@ import ./logbook
 import ./replay
 import ./rules/cards { Card, Condition, Maneuver, fresh_card }
 import ./rules/missions { Mission }
-import ./rules/plan { Plan }
+import ./rules/plan { Cards, Plan }
 
 pub var mission = logbook.last_mission()
 pub var plan = Plan(logbook.cards_for(@mission))
@@ -63,31 +63,38 @@ pub fn move_card(from: Size, to: Size) { change(it => it.move(from, to)) }
 // A slider sends every value that it passes, and they make one step of Undo between them.
 pub fn set_amount(id: Int, amount: Int) {
   position = @plan.position(id) else return
+  before = @plan.cards()
   if @sliding != id { @history.record(@plan) }
   @plan.set(id, Card { ..@plan.rows[position].card, amount })
-  finish_step()
+  finish_step(before)
   @sliding = id
 }
 
-pub fn start_over() { change(it => it = Plan(@mission.first_draft())) }
+pub fn start_over() { take_step(Plan(@mission.first_draft()), none) }
 
 pub fn step_back() {
-  if @history.undo(edit @plan) { finish_step() }
+  before = @plan.cards()
+  if @history.undo(edit @plan) { finish_step(before) }
 }
 
 pub fn step_forward() {
-  if @history.redo(edit @plan) { finish_step() }
+  before = @plan.cards()
+  if @history.redo(edit @plan) { finish_step(before) }
 }
 
 fn change(make_change: fn(edit Plan)) {
   var changed = copy @plan
   make_change(edit changed)
-  if changed == @plan { return }
-  @history.record(replace(edit @plan, changed))
-  finish_step()
+  take_step(changed, @plan.cards())
 }
 
-fn finish_step() {
+fn take_step(take next: Plan, edited_from: Cards?) {
+  if next == @plan { return }
+  @history.record(replace(edit @plan, next))
+  finish_step(edited_from)
+}
+
+fn finish_step(edited_from: Cards?) {
   @sliding = none
-  logbook.save_cards(@mission, @plan.cards())
+  logbook.save_cards(@mission, @plan.cards(), edited_from)
 }

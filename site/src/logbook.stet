@@ -2,12 +2,9 @@
 import json { Json }
 import storage
 import ./rules/attempt { Score }
-import ./rules/cards { Card }
 import ./rules/missions { Mission }
 import ./rules/plan { Cards }
-
-data Progress { cards: Cards? = none, best: Score? = none }
-Progress is Json
+import ./rules/progress { Progress }
 
 // The keys are the missions' names.
 data Logbook { last_mission: Mission = :first_light, missions: Map<Text, Progress> = Map() }
@@ -25,13 +22,12 @@ pub fn best_for(mission: Mission) -> Score? { @saved.value.missions.get(mission.
 
 pub fn save_mission(mission: Mission) { @saved.change(it => it.last_mission = mission) }
 
-pub fn save_cards(mission: Mission, cards: [Card]) {
-  @saved.change(it => it.missions.get_or_insert(mission.name, Progress {}).cards = cards)
+pub fn save_cards(mission: Mission, cards: Cards, edited_from: Cards?) {
+  @saved.change(
+    it => it.missions.get_or_insert(mission.name, Progress()).save_cards(cards, edited_from)
+  )
 }
 
 pub fn save_score(mission: Mission, score: Score) {
-  @saved.change(it => {
-    edit progress = it.missions.get_or_insert(mission.name, Progress {})
-    progress.best = max(score, progress.best else score)
-  })
+  @saved.change(it => it.missions.get_or_insert(mission.name, Progress()).save_score(score))
 }

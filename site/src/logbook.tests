@@ -75,6 +75,52 @@ test "each mission keeps its own plan, even one that was being typed, through a 
   expect tab.value("Card 1 threshold") == "1234"
 }
 
+type Takeover = edited_link | slid_link | two_links | link_then_reset | link_undone_redone | reset
+type Absence = reload | other_mission | another_link
+
+fn open_link(tab: BrowserTab, seconds: Int) {
+  tab.visit("/#first_light~burn.50.upright.clock.at_least.{seconds}")
+}
+
+fn take_over(tab: BrowserTab, how: Takeover) {
+  if how != :reset { open_link(tab, 7) }
+  match how {
+    :edited_link => tab.click("Add Coast")
+    :slid_link => for throttle in ["60", "70"] { tab.type("Card 1 throttle", throttle) }
+    :two_links => {
+      tab.click("Add Coast")
+      open_link(tab, 8)
+      tab.click("Add Lean")
+    }
+    :link_undone_redone => for button in ["Add Coast", "Undo", "Undo", "Redo"] { tab.click(button) }
+    :link_then_reset | :reset => tab.click("Reset")
+  }
+}
+
+fn go_away(tab: BrowserTab, how: Absence) {
+  match how {
+    :reload => tab.reload()
+    :other_mission => for number in [2, 1] { open_mission(tab, number) }
+    :another_link => open_link(tab, 9)
+  }
+}
+
+// Presses Undo until the first card has this threshold, and says whether it came to.
+fn undo_to(tab: BrowserTab, threshold: Str) -> Bool {
+  while tab.value("Card 1 threshold") != threshold and tab.is_enabled("Undo") { tab.click("Undo") }
+
+  tab.value("Card 1 threshold") == threshold
+}
+
+test "whatever takes the place of a person's plan, Undo can bring it back on a later visit" {
+  set_time_limit(120s)
+  tab = open_page()
+  enter(tab, "Card 1 threshold", "2400")
+  take_over(tab, each(Takeover.all))
+  go_away(tab, each(Absence.all))
+  expect undo_to(tab, "2400")
+}
+
 test "two tabs on different missions don't lose each other's plans" {
   (first, second) = (open_page(), open_page())
   open_mission(second, 3)
