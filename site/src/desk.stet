@@ -9,7 +9,10 @@ import ./rules/plan { Cards, Plan }
 
 pub var mission = logbook.last_mission()
 pub var plan = Plan(logbook.cards_for(@mission))
-pub var history = undo.History<Plan>.new()
+pub var history = saved_history(@mission)
+
+// The plan from the link that was last opened in this mission.
+var shared: Cards? = none
 
 // The id of the card whose slider made the latest change, if one did and it hasn't been flown.
 var sliding: Int? = none
@@ -26,8 +29,9 @@ pub fn open(chosen: Mission) {
 }
 
 // Someone else's plan isn't saved over the person's own until they change it.
-pub fn try_out(chosen: Mission, cards: [Card]) {
+pub fn try_out(chosen: Mission, cards: Cards) {
   load(chosen)
+  @shared = cards
   @history.record(replace(edit @plan, Plan(cards)))
   fly()
 }
@@ -35,9 +39,20 @@ pub fn try_out(chosen: Mission, cards: [Card]) {
 fn load(chosen: Mission) {
   @mission = chosen
   @plan = Plan(logbook.cards_for(chosen))
-  @history.clear()
+  @history = saved_history(chosen)
+  @shared = none
   @sliding = none
   logbook.save_mission(chosen)
+}
+
+// Undo goes back through the plans that were set aside on earlier visits.
+fn saved_history(chosen: Mission) -> undo.History<Plan> {
+  var steps = undo.History<Plan>.new()
+  for cards in logbook.set_aside_for(chosen) {
+    if cards != logbook.cards_for(chosen) { steps.record(Plan(cards)) }
+  }
+
+  steps
 }
 
 pub fn fly() {
@@ -77,9 +92,10 @@ pub fn step_back() {
   if @history.undo(edit @plan) { finish_step(before) }
 }
 
+// Coming forward to a shared plan is only trying it out again.
 pub fn step_forward() {
   before = @plan.cards()
-  if @history.redo(edit @plan) { finish_step(before) }
+  if @history.redo(edit @plan) and @shared != @plan.cards() { finish_step(before) }
 }
 
 fn change(make_change: fn(edit Plan)) {

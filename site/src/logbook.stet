@@ -1,4 +1,4 @@
-// What's kept in the browser between visits: each mission's plan and its best score.
+// What's kept in the browser between visits: each mission's plans and its best score.
 import json { Json }
 import storage
 import ./rules/attempt { Score }
@@ -16,6 +16,10 @@ pub fn last_mission() -> Mission { @saved.value.last_mission }
 
 pub fn cards_for(mission: Mission) -> Cards {
   @saved.value.missions.get(mission.name)?.cards else mission.first_draft()
+}
+
+pub fn set_aside_for(mission: Mission) -> List<Cards> {
+  @saved.value.missions.get(mission.name)?.set_aside else []
 }
 
 pub fn best_for(mission: Mission) -> Score? { @saved.value.missions.get(mission.name)?.best }

@@ -121,6 +121,18 @@ test "whatever takes the place of a person's plan, Undo can bring it back on a l
   expect undo_to(tab, "2400")
 }
 
+test "going back to a plan that was set aside doesn't lose the one that took its place" {
+  tab = open_page()
+  enter(tab, "Card 1 threshold", "2400")
+  tab.click("Reset")
+  enter(tab, "Card 1 threshold", "2000")
+  for threshold in ["2400", "2000"] {
+    tab.reload()
+    tab.click("Undo")
+    expect tab.value("Card 1 threshold") == threshold
+  }
+}
+
 test "two tabs on different missions don't lose each other's plans" {
   (first, second) = (open_page(), open_page())
   open_mission(second, 3)

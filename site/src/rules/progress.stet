@@ -3,12 +3,20 @@ import json { Json }
 import ./attempt { Score }
 import ./plan { Cards }
 
-pub type Progress { pub readonly cards: Cards? = none, pub readonly best: Score? = none }
+pub type Progress {
+  pub readonly cards: Cards? = none,
+  pub readonly best: Score? = none,
+  // The plans that were replaced as a whole, as by a link or by Reset, with the latest last.
+  pub readonly set_aside: List<Cards> = [],
+}
+
 pub Progress is Json
 
 pub fn Progress.new() -> Progress { Progress {} }
 
-spec fn keeps(progress: Progress, plan: Cards) -> Bool { progress.cards == some(plan) }
+spec fn keeps(progress: Progress, plan: Cards) -> Bool {
+  progress.cards == some(plan) or progress.set_aside.has(plan)
+}
 
 // `edited_from` is the plan that these cards are a change to, if there is one.
 pub fn Progress.save_cards(edit self, cards: Cards, edited_from: Cards?) {
@@ -17,6 +25,20 @@ pub fn Progress.save_cards(edit self, cards: Cards, edited_from: Cards?) {
   // No plan is lost, other than the one that was edited.
   claim every plan: Cards {
     if keeps(old self, plan) and some(plan) != edited_from { keeps(self, plan) }
+  }
+
+  // What's been set aside stays so, and going back to it loses nothing.
+  claim every plan in old @set_aside { @set_aside.has(plan) }
+  spec is_going_back = (old @set_aside).has(cards)
+  claim if is_going_back and old @cards is some(plan) { keeps(self, plan) }
+
+  // An ordinary edit sets nothing aside, or the list would grow with each move of a slider.
+  claim if old @cards == edited_from and not is_going_back { @set_aside == old @set_aside }
+
+  is_edit = @cards == edited_from and not @set_aside.has(cards)
+  if @cards is some(replaced) and replaced != cards and not is_edit {
+    @set_aside.retain(plan => plan != replaced)
+    @set_aside.push(replaced)
   }
 
   @cards = cards
