@@ -155,6 +155,14 @@ test "two tabs on one mission keep the later edit, and the better score" {
   expect text_of(first, "[role=tab] small") == "20/20"
 }
 
+test "an edit in a tab that was left open doesn't take back the work done in another" {
+  (first, second) = (open_page(), open_page())
+  enter(first, "Card 1 threshold", "2400")
+  second.type("Card 3 throttle", "99")
+  first.reload()
+  expect first.value("Card 1 threshold") == "2400" and first.value("Card 3 throttle") == "99"
+}
+
 test "a saved card that's out of range gives way to the first draft" {
   tab = open_page()
   tab.type("Card 3 throttle", "77")
