@@ -163,6 +163,21 @@ test "an edit in a tab that was left open doesn't take back the work done in ano
   expect first.value("Card 1 threshold") == "2400" and first.value("Card 3 throttle") == "99"
 }
 
+test "whichever tabs some edits are made in, both tabs end up with them all" {
+  set_time_limit(120s)
+  tabs = [open_page(), open_page()]
+  enter(tabs[0], "Card 1 threshold", "2400")
+  tabs[each(0, 1)].type("Card 3 throttle", "99")
+  last = tabs[each(0, 1)]
+  last.click("Remove card 2")
+  last.click("Add Coast")
+  last.click("Undo")
+  for tab in tabs {
+    expect headings(tab) == "1. Coast | 2. Burn | 3. Descend"
+    expect tab.value("Card 1 threshold") == "2400" and tab.value("Card 2 throttle") == "99"
+  }
+}
+
 test "a saved card that's out of range gives way to the first draft" {
   tab = open_page()
   tab.type("Card 3 throttle", "77")
