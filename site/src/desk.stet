@@ -23,26 +23,34 @@ pub live is_flown = @plan.cards() == replay.attempt.cards
 tested claim @mission == replay.attempt.mission
 
 pub fn open(chosen: Mission) {
-  if chosen == @mission { return }
-  load(chosen)
-  fly()
+  if chosen != @mission { arrive_at(chosen, none) }
 }
 
 // Someone else's plan isn't saved over the person's own until they change it.
-pub fn try_out(chosen: Mission, cards: Cards) {
-  load(chosen)
-  @shared = cards
-  @history.record(replace(edit @plan, Plan(cards)))
+pub fn try_out(chosen: Mission, cards: Cards) { arrive_at(chosen, cards) }
+
+fn arrive_at(chosen: Mission, on_trial: Cards?) {
+  load(chosen, on_trial)
+  logbook.save_mission(chosen)
   fly()
 }
 
-fn load(chosen: Mission) {
+// Another tab's edit shows here too, or the next edit here would take it back. A shared plan that's
+// being tried out stays on top.
+task follow_other_tabs {
+  restart on logbook.cards_for(@mission)
+
+  if logbook.cards_for(@mission) == @plan.cards() { return }
+  load(@mission, if @shared == @plan.cards() { @shared } else { none })
+}
+
+fn load(chosen: Mission, take on_trial: Cards?) {
   @mission = chosen
   @plan = Plan(logbook.cards_for(chosen))
   @history = saved_history(chosen)
-  @shared = none
+  if on_trial is some(cards) { @history.record(replace(edit @plan, Plan(cards))) }
+  @shared = on_trial
   @sliding = none
-  logbook.save_mission(chosen)
 }
 
 // Undo goes back through the plans that were set aside on earlier visits.

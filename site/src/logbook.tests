@@ -147,8 +147,8 @@ test "two tabs on different missions don't lose each other's plans" {
 test "two tabs on one mission keep the later edit, and the better score" {
   (first, second) = (open_page(), open_page())
   enter(first, "Card 1 threshold", "2400")
-  second.click("Remove card 3")
   expect fly_to_the_end(first) == "20"
+  second.click("Remove card 3")
   expect fly_to_the_end(second) == "0"
   first.reload()
   expect headings(first) == "1. Coast | 2. Lean | 3. Descend"
@@ -178,6 +178,30 @@ test "whichever tabs some edits are made in, both tabs end up with them all" {
   }
 }
 
+test "a shared plan stays on show while a person changes their own in another tab" {
+  (own, shared) = (open_page(), open_page())
+  open_link(shared, 7)
+  enter(own, "Card 1 threshold", "2400")
+  expect headings(shared) == "1. Burn"
+  shared.click("Undo")
+  expect shared.value("Card 1 threshold") == "2400"
+}
+
+test "a plan that a sleeping tab never heard of is set aside, and not lost" {
+  tab = open_page()
+  enter(tab, "Card 1 threshold", "2000")
+  text = tab.stored(:local, "logbook") else panic("nothing was saved")
+  tab.store(
+    :local,
+    "logbook",
+    text.replace(`"threshold":2000`, `"threshold":2400`),
+    is_heard: false,
+  )
+  tab.click("Add Coast")
+  tab.reload()
+  expect undo_to(tab, "2400")
+}
+
 test "a saved card that's out of range gives way to the first draft" {
   tab = open_page()
   tab.type("Card 3 throttle", "77")
@@ -192,4 +216,7 @@ test "a plan can still be changed and flown when nothing can be saved" {
   tab.set_storage_full(true)
   enter(tab, "Card 1 threshold", "2400")
   expect fly_to_the_end(tab) == "20"
+  for number in [2, 1] { open_mission(tab, number) }
+
+  expect tab.value("Card 1 threshold") == "2400"
 }
