@@ -211,6 +211,19 @@ test "a saved card that's out of range gives way to the first draft" {
   expect tab.value("Card 3 throttle") == "100"
 }
 
+test "one plan that can't be read doesn't cost another mission its plan and its score" {
+  tab = open_page()
+  enter(tab, "Card 1 threshold", "2400")
+  expect fly_to_the_end(tab) == "20"
+  open_mission(tab, 2)
+  tab.type("Card 3 throttle", "77")
+  text = tab.stored(:local, "logbook") else panic("nothing was saved")
+  tab.store(:local, "logbook", text.replace(`"amount":77`, `"amount":777`))
+  tab.reload()
+  open_mission(tab, 1)
+  expect tab.value("Card 1 threshold") == "2400" and text_of(tab, "[role=tab] small") == "20/20"
+}
+
 test "a plan can still be changed and flown when nothing can be saved" {
   tab = open_page()
   tab.set_storage_full(true)
