@@ -10,7 +10,9 @@ import ./rules/progress { Progress }
 data Logbook { last_mission: Mission = :first_light, missions: Map<Text, Progress> = Map() }
 Logbook is Json
 
-live saved = storage.slot("logbook", Logbook {})
+live saved = storage.slot("logbook", Logbook {}, from_text: read_logbook)
+
+fn read_logbook(text: Str) -> Logbook? { json.try_decode<Logbook>(text) }
 
 pub fn last_mission() -> Mission { @saved.value.last_mission }
 

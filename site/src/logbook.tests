@@ -224,6 +224,53 @@ test "one plan that can't be read doesn't cost another mission its plan and its 
   expect tab.value("Card 1 threshold") == "2400" and text_of(tab, "[role=tab] small") == "20/20"
 }
 
+test "a logbook is read back as it was written" (logbook: Logbook) {
+  expect read_logbook(json.encode(logbook)) == logbook
+}
+
+// The text of a logbook that has these six parts.
+fn logbook_text(parts: [Text]) -> Text {
+  progress =
+    `"cards":` + parts[1] + `,"best":` + parts[2] + `,"set_aside":[` + parts[3..5].join(",")
+  `{"last_mission":`
+    + parts[0]
+    + `,"missions":{"fumes":{`
+    + progress
+    + `]},"crosswind":`
+    + parts[5]
+    + "}}"
+}
+
+test "whichever part of a logbook is damaged, all the others are read" (
+  plans: (Cards, Cards, Cards),
+  best: Score,
+  other: Progress,
+) {
+  var parts: List<Text> = [
+    `"fumes"`,
+    json.encode(plans.0),
+    json.encode(best),
+    json.encode(plans.1),
+    json.encode(plans.2),
+    json.encode(other),
+  ]
+
+  damaged = each(0..parts.size)
+  parts[damaged] = each(`"mars"`, "7", `[{"maneuver":"hover"}]`)
+  logbook = read_logbook(logbook_text(parts)) else panic("nothing was read")
+  fumes = logbook.missions.get("fumes") else panic("a mission was dropped")
+  expect logbook.last_mission == if damaged == 0 { :first_light } else { :fumes }
+  expect fumes.cards == if damaged == 1 { none } else { some(plans.0) }
+  expect fumes.best == if damaged == 2 { none } else { some(best) }
+  expect fumes.set_aside == match damaged {
+    3 => [plans.2]
+    4 => [plans.1]
+    else => [plans.1, plans.2]
+  }
+
+  expect logbook.missions.get("crosswind") == if damaged == 5 { Progress() } else { other }
+}
+
 test "a plan can still be changed and flown when nothing can be saved" {
   tab = open_page()
   tab.set_storage_full(true)
