@@ -12,7 +12,21 @@ Logbook is Json
 
 live saved = storage.slot("logbook", Logbook {}, from_text: read_logbook)
 
-fn read_logbook(text: Str) -> Logbook? { json.try_decode<Logbook>(text) }
+fn read_logbook(text: Str) -> Logbook? {
+  json.decode_saved<Logbook>(text) catch _ { return salvage(text) }
+}
+
+// A part that can't be read, such as a card from a later version of the page, costs only that part.
+fn salvage(text: Str) -> Logbook? {
+  saved_json = json.parse(text) catch _ { return none }
+  name = saved_json.at("last_mission").text() catch _ { "" }
+  var logbook = Logbook { last_mission: Mission.from_name(name) else :first_light }
+  for member in try saved_json.at("missions").as_object() {
+    logbook.missions[member.name] = Progress.salvage(member.value)
+  }
+
+  logbook
+}
 
 pub fn last_mission() -> Mission { @saved.value.last_mission }
 

@@ -14,6 +14,19 @@ pub Progress is Json
 
 pub fn Progress.new() -> Progress { Progress {} }
 
+// Leaves out any plan or score that can't be read, and keeps the rest.
+pub fn Progress.salvage(saved: json.Node) -> Progress {
+  var progress = Progress { cards: readable<Cards>(saved.at("cards")), best: readable<Score>(saved.at("best")) }
+  items = saved.at("set_aside").as_list() else return progress
+  for item in items {
+    if readable<Cards>(item) is some(plan) { progress.set_aside.push(plan) }
+  }
+
+  progress
+}
+
+fn readable<T: Json + Owned>(saved: json.Node) -> T? { some(saved.decode<T>()) catch _ { none } }
+
 spec fn keeps(progress: Progress, plan: Cards) -> Bool {
   progress.cards == some(plan) or progress.set_aside.has(plan)
 }
