@@ -36,6 +36,13 @@ test "with reduced motion, the page opens on the result" {
   expect tab.is_visible("Play") and text_of(tab, ".scoreboard strong") == "11"
 }
 
+test "with reduced motion, a link opens on its result too" {
+  tab = open_page()
+  tab.set_reduced_motion(true)
+  tab.visit("/#fumes~coast.0.upright.clock.at_least.7")
+  expect tab.is_visible("Play") and text_of(tab, ".others") == "20 lost, 0 in the air"
+}
+
 test "random use doesn't break the page" {
   set_time_limit(120s)
   open_page().run_random_steps(80)
