@@ -43,6 +43,28 @@ test "with reduced motion, a link opens on its result too" {
   expect tab.is_visible("Play") and text_of(tab, ".others") == "20 lost, 0 in the air"
 }
 
+type Arrival = reload | link | mission_tab | next_mission
+
+test "with reduced motion, however a person arrives, nothing plays until they ask" {
+  tab = open_page()
+  tab.set_reduced_motion(true)
+  helpers.enter(tab, "Card 1 threshold", "2400")
+  expect helpers.fly_to_the_end(tab) == "20"
+  match each(Arrival.all) {
+    :reload => tab.reload()
+    :link => tab.visit("/#fumes~coast.0.upright.clock.at_least.7")
+    :mission_tab => helpers.open_mission(tab, 4)
+    :next_mission => tab.click("Next mission")
+  }
+
+  expect tab.is_visible("Play") and text_of(tab, ".others").ends_with(" 0 in the air")
+
+  // The result has been seen, so it's logged.
+  expect text_of(tab, "[aria-selected=true] small") == "{text_of(tab, ".scoreboard strong")}/20"
+  tab.click("Fly it again")
+  expect tab.is_visible("Pause")
+}
+
 test "random use doesn't break the page" {
   set_time_limit(120s)
   open_page().run_random_steps(80)
