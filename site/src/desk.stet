@@ -27,12 +27,13 @@ pub fn open(chosen: Mission) {
 }
 
 // Someone else's plan isn't saved over the person's own until they change it.
-pub fn try_out(chosen: Mission, cards: Cards) { arrive_at(chosen, cards) }
+pub fn try_out(chosen: Mission, take cards: Cards) { arrive_at(chosen, cards) }
 
-fn arrive_at(chosen: Mission, on_trial: Cards?) {
+fn arrive_at(chosen: Mission, take on_trial: Cards?) {
   load(chosen, on_trial)
   logbook.save_mission(chosen)
   fly()
+  replay.spare_the_motion()
 }
 
 // Another tab's edit shows here too, or the next edit here would take it back. A shared plan that's

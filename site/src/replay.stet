@@ -62,15 +62,18 @@ pub fn go_to(to: Int) {
 
 // Someone who has asked for less motion arrives at the end of the replay, and can play it from
 // there.
-task spare_the_motion {
+pub fn spare_the_motion() {
   if prefers_stillness() { go_to(@length) }
 }
+
+task arrive { spare_the_motion() }
 
 pub fn prefers_stillness() -> Bool { Window.matches_media("(prefers-reduced-motion: reduce)") }
 
 // A score is only logged once it's been seen, so that the mission's tab doesn't give it away.
 task log_score {
   run while @is_over
+  restart on @attempt.mission, @attempt.cards
 
   logbook.save_score(@attempt.mission, @attempt.score())
 }
