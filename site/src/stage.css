@@ -1,6 +1,8 @@
 .stage { grid-area: stage; display: grid; grid-template: minmax(0, 1fr) auto / minmax(0, 1fr) }
 .window { position: relative; overflow: hidden }
 .window :global(canvas) { position: absolute; inset: 0; width: 100%; height: 100% }
+/* The window would cut off a ring that was drawn outside the canvas. */
+.window :global(canvas:focus-visible) { outline: 3px solid #ffd23f; outline-offset: -3px }
 .window :global(.pointing) { cursor: pointer }
 
 .scoreboard {
