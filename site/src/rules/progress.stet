@@ -16,7 +16,11 @@ pub fn Progress.new() -> Progress { Progress {} }
 
 // Leaves out any plan or score that can't be read, and keeps the rest.
 pub fn Progress.salvage(saved: json.Node) -> Progress {
-  var progress = Progress { cards: readable<Cards>(saved.at("cards")), best: readable<Score>(saved.at("best")) }
+  var progress = Progress {
+    cards: readable<Cards>(saved.at("cards")),
+    best: readable<Score>(saved.at("best")),
+  }
+
   items = saved.at("set_aside").as_list() else return progress
   for item in items {
     if readable<Cards>(item) is some(plan) { progress.set_aside.push(plan) }
@@ -25,7 +29,9 @@ pub fn Progress.salvage(saved: json.Node) -> Progress {
   progress
 }
 
-fn readable<T: Json + Owned>(saved: json.Node) -> T? { some(saved.decode<T>()) catch _ { none } }
+fn readable<T: Json + Owned>(saved: json.Node) -> T? {
+  some(saved.decode<T>()) catch _ { none }
+}
 
 spec fn keeps(progress: Progress, plan: Cards) -> Bool {
   progress.cards == some(plan) or progress.set_aside.has(plan)
@@ -57,4 +63,15 @@ pub fn Progress.save_cards(edit self, cards: Cards, edited_from: Cards?) {
   @cards = cards
 }
 
-pub fn Progress.save_score(edit self, score: Score) { @best = max(score, @best else score) }
+pub fn Progress.save_score(edit self, score: Score) {
+  claim @cards == old @cards and @set_aside == old @set_aside
+  claim @best
+    == if old @best is some(best) and beats(best, score) { some(best) } else { some(score) }
+
+  @best = max(score, @best else score)
+}
+
+// More landings win, and then more fuel. This doesn't rest on the order of a Score's fields.
+spec fn beats(a: Score, b: Score) -> Bool {
+  a.landed > b.landed or (a.landed == b.landed and a.spare_fuel > b.spare_fuel)
+}
