@@ -1,4 +1,7 @@
+import json
 import test_tabs { BrowserTab, css, open_blank_tab }
+import ./rules/missions { Mission }
+import ./rules/progress { Progress }
 
 // Few frames keep the tests quick.
 pub fn open_page(address: Str = "/") -> BrowserTab {
@@ -36,4 +39,10 @@ pub fn open_at_the_end() -> BrowserTab {
 // Missions are numbered from 1.
 pub fn open_mission(tab: BrowserTab, number: Int) {
   tab.click(css("[role=tab]:nth-child({number})"))
+}
+
+// What the browser's storage holds for a mission.
+pub fn saved_progress(tab: BrowserTab, mission: Mission) -> Progress {
+  text = tab.stored(:local, "logbook") else return Progress()
+  Progress.salvage(json.parse(text).at("missions").at(mission.name))
 }

@@ -1,0 +1,66 @@
+import test_tabs { BrowserTab, css }
+import ./helpers { enter, fly_to_the_end, open_page, saved_progress }
+
+with test_tabs
+
+test "the values that a slider passes aren't kept for a later visit" {
+  tab = open_page()
+  for throttle in ["90", "80", "70"] { tab.type("Card 3 throttle", throttle) }
+
+  tab.reload()
+  expect tab.value("Card 3 throttle") == "70" and tab.is_disabled("Undo")
+}
+
+test "a plan that's undone isn't kept for a later visit" {
+  tab = open_page()
+  for threshold in ["2400", "900"] { enter(tab, "Card 1 threshold", threshold) }
+
+  tab.click("Undo")
+  tab.reload()
+  expect tab.value("Card 1 threshold") == "2400" and tab.is_disabled("Undo")
+}
+
+// Every control that changes a part of the plan.
+type Edit = slider | threshold | gauge | comparison | aim | add | remove | move | remedy
+
+fn make(tab: BrowserTab, change: Edit) {
+  match change {
+    :slider => for throttle in ["90", "80"] { tab.type("Card 3 throttle", throttle) }
+    :threshold => enter(tab, "Card 1 threshold", "2400")
+    :gauge => tab.type("Card 1 gauge", "clock")
+    :comparison => tab.type("Card 1 comparison", "at_least")
+    :aim => tab.type("Card 3 aim", "straight up")
+    :add => tab.click("Add Coast")
+    :remove => tab.click("Remove card 2")
+    :move => {
+      tab.focus(css(".cards li:first-child > button"))
+      for key in ["space", "down", "space"] { tab.press(key) }
+    }
+    :remedy => {
+      _ = fly_to_the_end(tab)
+      for button in ["Show me one", "Make that change and fly"] { tab.click(button) }
+    }
+  }
+}
+
+// Makes an edit, undoes it and redoes it. Each has to be saved, and to set nothing aside.
+fn expect_ordinary(tab: BrowserTab, change: Edit) {
+  before = saved_progress(tab, :first_light)
+  make(tab, change)
+  edited = saved_progress(tab, :first_light)
+  expect edited.cards != before.cards and edited.set_aside == before.set_aside
+  for (button, cards) in [("Undo", before.cards), ("Redo", edited.cards)] {
+    tab.click(button)
+    after = saved_progress(tab, :first_light)
+    expect after.cards == cards and after.set_aside == before.set_aside
+  }
+}
+
+test "no ordinary edit sets a plan aside, and nor does its Undo or its Redo" {
+  set_time_limit(120s)
+  tab = open_page()
+
+  // The first draft isn't saved until it's changed, so there would be nothing to set aside.
+  enter(tab, "Card 1 threshold", "1200")
+  expect_ordinary(tab, each(Edit.all))
+}
