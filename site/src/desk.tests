@@ -20,6 +20,17 @@ test "a plan that's undone isn't kept for a later visit" {
   expect tab.value("Card 1 threshold") == "2400" and tab.is_disabled("Undo")
 }
 
+test "a slider that passes through a plan that was set aside keeps nothing more" {
+  tab = open_page()
+  tab.type("Card 3 throttle", "90")
+  tab.click("Reset")
+  for throttle in ["91", "90", "89"] { tab.type("Card 3 throttle", throttle) }
+
+  tab.reload()
+  tab.click("Undo")
+  expect tab.value("Card 3 throttle") == "90" and tab.is_disabled("Undo")
+}
+
 // Every control that changes a part of the plan.
 type Edit = slider | threshold | gauge | comparison | aim | add | remove | move | remedy
 
