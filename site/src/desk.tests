@@ -75,3 +75,16 @@ test "no ordinary edit sets a plan aside, and nor does its Undo or its Redo" {
   enter(tab, "Card 1 threshold", "1200")
   expect_ordinary(tab, each(Edit.all))
 }
+
+test "an edit from or to a plan that was once set aside is as ordinary as any other" {
+  set_time_limit(120s)
+  tab = open_page()
+  change = each(Edit.all)
+  enter(tab, "Card 1 threshold", "1200")
+  make(tab, change)
+  tab.click("Reset")
+  enter(tab, "Card 1 threshold", "1200")
+  for button in ["Reset", "Undo"] { tab.click(button) }
+
+  expect_ordinary(tab, change)
+}

@@ -133,6 +133,24 @@ test "going back to a plan that was set aside doesn't lose the one that took its
   }
 }
 
+test "Undo and Redo across a replacement lose neither the plan before it nor the one after" {
+  set_time_limit(120s)
+  tab = open_page()
+  enter(tab, "Card 1 threshold", "2400")
+  if each(true, false) { open_link(tab, 7) } else { tab.click("Reset") }
+
+  // A shared plan is saved only once it's been changed.
+  for button in ["Add Coast", "Undo"] { tab.click(button) }
+
+  replacement = tab.value("Card 1 threshold")
+  tab.click("Undo")
+  if each(true, false) { tab.click("Redo") }
+  tab.reload()
+  shown = tab.value("Card 1 threshold")
+  tab.click("Undo")
+  expect [shown, tab.value("Card 1 threshold")].sorted() == ["2400", replacement].sorted()
+}
+
 test "two tabs on different missions don't lose each other's plans" {
   (first, second) = (open_page(), open_page())
   open_mission(second, 3)

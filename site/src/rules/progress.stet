@@ -46,13 +46,11 @@ pub fn Progress.save_cards(edit self, cards: Cards, edited_from: Cards?) {
     if keeps(old self, plan) and some(plan) != edited_from { keeps(self, plan) }
   }
 
-  // What's been set aside stays so, and going back to it loses nothing.
+  // What's been set aside stays so.
   claim every plan in old @set_aside { @set_aside.has(plan) }
-  spec is_going_back = (old @set_aside).has(cards)
-  claim if is_going_back and old @cards is some(plan) { keeps(self, plan) }
 
   // An ordinary edit sets nothing aside, or the list would grow with each move of a slider.
-  claim if old @cards == edited_from and not is_going_back { @set_aside == old @set_aside }
+  claim if old @cards == edited_from { @set_aside == old @set_aside }
 
   is_edit = @cards == edited_from and not @set_aside.has(cards)
   if @cards is some(replaced) and replaced != cards and not is_edit {
