@@ -7,8 +7,13 @@ import ./rules/cards { Card, Condition, Maneuver, fresh_card }
 import ./rules/missions { Mission }
 import ./rules/plan { Cards, Plan }
 
+// How a plan took over from the one before it. Undo and Redo set a plan aside only where that did.
+type Origin = edited | replaced
+
+pub type Version { plan: Plan, origin: Origin = :replaced }
+
 pub var mission = logbook.last_mission()
-pub var plan = Plan(logbook.cards_for(@mission))
+var current = Version { plan: Plan(logbook.cards_for(@mission)) }
 pub var history = saved_history(@mission)
 
 // The plan from the link that was last opened in this mission.
@@ -17,6 +22,7 @@ var shared: Cards? = none
 // The id of the card whose slider made the latest change, if one did and it hasn't been flown.
 var sliding: Int? = none
 
+pub live plan = @current.plan
 pub live is_flown = @plan.cards() == replay.attempt.cards
 
 // Otherwise a debrief could offer its change to another mission's plan.
@@ -47,18 +53,21 @@ task follow_other_tabs {
 
 fn load(chosen: Mission, take on_trial: Cards?) {
   @mission = chosen
-  @plan = Plan(logbook.cards_for(chosen))
+  @current = Version { plan: Plan(logbook.cards_for(chosen)) }
   @history = saved_history(chosen)
-  if on_trial is some(cards) { @history.record(replace(edit @plan, Plan(cards))) }
+  if on_trial is some(cards) {
+    @history.record(replace(edit @current, Version { plan: Plan(cards) }))
+  }
+
   @shared = on_trial
   @sliding = none
 }
 
 // Undo goes back through the plans that were set aside on earlier visits.
-fn saved_history(chosen: Mission) -> undo.History<Plan> {
-  var steps = undo.History<Plan>.new()
+fn saved_history(chosen: Mission) -> undo.History<Version> {
+  var steps = undo.History<Version>.new()
   for cards in logbook.set_aside_for(chosen) {
-    if cards != logbook.cards_for(chosen) { steps.record(Plan(cards)) }
+    if cards != logbook.cards_for(chosen) { steps.record(Version { plan: Plan(cards) }) }
   }
 
   steps
@@ -88,35 +97,46 @@ pub fn move_card(from: Size, to: Size) { change(it => it.move(from, to)) }
 pub fn set_amount(id: Int, amount: Int) {
   position = @plan.position(id) else return
   before = @plan.cards()
-  if @sliding != id { @history.record(@plan) }
-  @plan.set(id, Card { ..@plan.rows[position].card, amount })
+  card = Card { ..@plan.rows[position].card, amount }
+  if @sliding != id { begin_edit() }
+  @current.plan.set(id, card)
   finish_step(before)
   @sliding = id
 }
 
-pub fn start_over() { take_step(Plan(@mission.first_draft()), none) }
+pub fn start_over() {
+  draft = Plan(@mission.first_draft())
+  if draft == @plan { return }
+  @history.record(replace(edit @current, Version { plan: draft }))
+  finish_step(none)
+}
 
 pub fn step_back() {
-  before = @plan.cards()
-  if @history.undo(edit @plan) { finish_step(before) }
+  before = if @current.origin == :edited { some(@plan.cards()) } else { none }
+  if @history.undo(edit @current) { finish_step(before) }
 }
 
 // Coming forward to a shared plan is only trying it out again.
 pub fn step_forward() {
   before = @plan.cards()
-  if @history.redo(edit @plan) and @shared != @plan.cards() { finish_step(before) }
+  if @history.redo(edit @current) and @shared != @plan.cards() {
+    finish_step(if @current.origin == :edited { some(before) } else { none })
+  }
 }
 
 fn change(make_change: fn(edit Plan)) {
+  before = @plan.cards()
   var changed = copy @plan
   make_change(edit changed)
-  take_step(changed, @plan.cards())
+  if changed == @plan { return }
+  begin_edit()
+  @current.plan = changed
+  finish_step(before)
 }
 
-fn take_step(take next: Plan, edited_from: Cards?) {
-  if next == @plan { return }
-  @history.record(replace(edit @plan, next))
-  finish_step(edited_from)
+fn begin_edit() {
+  @history.record(@current)
+  @current.origin = :edited
 }
 
 fn finish_step(edited_from: Cards?) {

@@ -52,8 +52,7 @@ pub fn Progress.save_cards(edit self, cards: Cards, edited_from: Cards?) {
   // An ordinary edit sets nothing aside, or the list would grow with each move of a slider.
   claim if old @cards == edited_from { @set_aside == old @set_aside }
 
-  is_edit = @cards == edited_from and not @set_aside.has(cards)
-  if @cards is some(replaced) and replaced != cards and not is_edit {
+  if @cards != edited_from and @cards is some(replaced) and replaced != cards {
     @set_aside.retain(plan => plan != replaced)
     @set_aside.push(replaced)
   }
