@@ -1,5 +1,5 @@
-import test_tabs
-import ./helpers { enter, headings, open_mission, open_page, text_of }
+import test_tabs { BrowserTab }
+import ./helpers { enter, fly_to_the_end, headings, open_mission, open_page, text_of }
 
 with test_tabs
 
@@ -58,4 +58,40 @@ test "a broken link says so, and leaves the plan alone" {
   tab = open_page("/#fumes~coast.0.upr")
   expect tab.is_visible("That link doesn't hold a plan that can be flown.")
   expect text_of(tab, ".debrief h2") == "First light"
+}
+
+// A friend's winning plan.
+const storm = "/#night_storm~lean.25.barge.braking_room.at_most.0"
+  + "~burn.100.barge.fall_speed.at_most.10~descend.4.against_drift.altitude.at_most.0"
+
+fn storm_score(tab: BrowserTab) -> Text { text_of(tab, "[role=tab]:nth-child(5) small") }
+
+fn has_no_best(tab: BrowserTab) -> Bool {
+  storm_score(tab) == "" and text_of(tab, ".facts") == "The engine has 1 restart."
+}
+
+test "a shared plan is flown and tallied, but sets no best" {
+  tab = test_tabs.open_blank_tab()
+  is_still = each(false, true)
+  tab.set_frame_rate(5)
+  tab.set_reduced_motion(is_still)
+  tab.visit(storm)
+  if not is_still { tab.click("Skip to the end") }
+  expect text_of(tab, ".scoreboard .landed") == "20 of 20 landed" and has_no_best(tab)
+  expect tab.is_visible("All twenty landed, with 931 kg left on average!")
+  expect fly_to_the_end(tab) == "20"
+  for button in ["Undo", "Redo"] { tab.click(button) }
+
+  expect fly_to_the_end(tab) == "20" and has_no_best(tab)
+}
+
+test "once a shared plan is changed, only the flights that start from then on count" {
+  tab = open_page(storm)
+  enter(tab, "Card 2 threshold", "11")
+  for button in ["Skip to the end", "Play", "Skip to the end"] { tab.click(button) }
+
+  expect text_of(tab, ".scoreboard strong") == "20" and has_no_best(tab)
+  expect fly_to_the_end(tab) == "20" and storm_score(tab) == "20/20"
+  expect text_of(tab, ".facts")
+    == "The engine has 1 restart. Your best is 20 landed, with 941 kg left on average."
 }
