@@ -1,5 +1,7 @@
-import test_tabs { BrowserTab }
-import ./helpers { enter, fly_to_the_end, headings, open_mission, open_page, text_of }
+import test_tabs { BrowserTab, css }
+import ./helpers {
+  enter, fly_to_the_end, headings, open_mission, open_page, saved_progress, text_of,
+}
 
 with test_tabs
 
@@ -94,4 +96,74 @@ test "once a shared plan is changed, only the flights that start from then on co
   expect fly_to_the_end(tab) == "20" and storm_score(tab) == "20/20"
   expect text_of(tab, ".facts")
     == "The engine has 1 restart. Your best is 20 landed, with 941 kg left on average."
+}
+
+// What a person can do with a shared plan, short of changing it.
+type Move = undo | redo | reset | reload | other_mission | link_again | still_slider | other_tab
+
+fn make(tab: BrowserTab, move: Move) {
+  match move {
+    :undo => if tab.is_enabled("Undo") { tab.click("Undo") }
+    :redo => if tab.is_enabled("Redo") { tab.click("Redo") }
+    :reset => tab.click("Reset")
+    :reload => tab.reload()
+    :other_mission => for number in [1, 5] { open_mission(tab, number) }
+    :link_again => tab.visit(storm)
+    :still_slider => tab.type("Card 2 throttle", tab.value("Card 2 throttle"))
+    :other_tab => {
+      other = open_page()
+      enter(other, "Card 1 threshold", "650")
+      other.close()
+    }
+  }
+}
+
+test "whatever is done short of changing it, a shared plan is neither scored nor saved" {
+  set_time_limit(120s)
+  tab = open_page(storm)
+  first = each(Move.all)
+  for second in Move.all {
+    tab.visit(storm)
+    for move in [first, second] {
+      make(tab, move)
+      tab.click("Skip to the end")
+    }
+
+    _ = fly_to_the_end(tab)
+
+    // Only the shared plan wins, and only it has three cards.
+    expect storm_score(tab) != "20/20"
+    saved = saved_progress(tab, :night_storm)
+    expect saved.cards?.size != 3 and saved.set_aside.all(cards => cards.size != 3)
+  }
+}
+
+type Adoption = changed | changed_back | undone_and_redone | linked_again | linked_then_reset
+
+test "a flight counts however a person comes back to a plan that they've made their own" {
+  set_time_limit(120s)
+  tab = open_page(storm)
+  enter(tab, "Card 2 threshold", "11")
+  how = each(Adoption.all)
+  if how != :changed { tab.click("Undo") }
+  if how is :linked_again | :linked_then_reset { tab.visit(storm) }
+  if how == :undone_and_redone {
+    for button in ["Undo", "Redo"] { tab.click(button) }
+  }
+
+  if how == :linked_then_reset {
+    for button in ["Reset", "Undo"] { tab.click(button) }
+  }
+
+  if how != :linked_again { tab.click(css(".fly")) }
+  expect has_no_best(tab)
+  tab.click("Skip to the end")
+  expect storm_score(tab) == "20/20"
+}
+
+test "a flight of one's own counts even if the plan is changed while it runs" {
+  tab = open_page()
+  tab.click("Remove card 3")
+  tab.click("Skip to the end")
+  expect text_of(tab, "[role=tab] small") == "11/20"
 }
