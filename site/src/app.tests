@@ -50,7 +50,8 @@ test "with reduced motion, however a person arrives, nothing plays until they as
   tab.set_reduced_motion(true)
   helpers.enter(tab, "Card 1 threshold", "2400")
   expect helpers.fly_to_the_end(tab) == "20"
-  match each(Arrival.all) {
+  arrival = each(Arrival.all)
+  match arrival {
     :reload => tab.reload()
     :link => tab.visit("/#fumes~coast.0.upright.clock.at_least.7")
     :mission_tab => helpers.open_mission(tab, 4)
@@ -59,8 +60,9 @@ test "with reduced motion, however a person arrives, nothing plays until they as
 
   expect tab.is_visible("Play") and text_of(tab, ".others").ends_with(" 0 in the air")
 
-  // The result has been seen, so it's logged.
-  expect text_of(tab, "[aria-selected=true] small") == "{text_of(tab, ".scoreboard strong")}/20"
+  // The result has been seen, so it's logged, unless it's a shared plan's.
+  expect text_of(tab, "[aria-selected=true] small")
+    == if arrival == :link { "" } else { "{text_of(tab, ".scoreboard strong")}/20" }
   tab.click("Fly it again")
   expect tab.is_visible("Pause")
 }

@@ -8,16 +8,14 @@ import ./rules/missions { Mission }
 import ./rules/plan { Cards, Plan }
 
 // How a plan took over from the one before it. Undo and Redo set a plan aside only where that did.
-type Origin = edited | replaced
+// A `shared` plan is someone else's, from a link, and is never saved.
+type Origin = edited | replaced | shared
 
 pub type Version { plan: Plan, origin: Origin = :replaced }
 
 pub var mission = logbook.last_mission()
 var current = Version { plan: Plan(logbook.cards_for(@mission)) }
 pub var history = saved_history(@mission)
-
-// The plan from the link that was last opened in this mission.
-var shared: Cards? = none
 
 // The id of the card whose slider made the latest change, if one did and it hasn't been flown.
 var sliding: Int? = none
@@ -47,8 +45,11 @@ fn arrive_at(chosen: Mission, take on_trial: Cards?) {
 task follow_other_tabs {
   restart on logbook.cards_for(@mission)
 
-  if logbook.cards_for(@mission) == @plan.cards() { return }
-  load(@mission, if @shared == @plan.cards() { @shared } else { none })
+  if @current.origin == :shared {
+    load(@mission, @plan.cards())
+  } else if logbook.cards_for(@mission) != @plan.cards() {
+    load(@mission, none)
+  }
 }
 
 fn load(chosen: Mission, take on_trial: Cards?) {
@@ -56,10 +57,10 @@ fn load(chosen: Mission, take on_trial: Cards?) {
   @current = Version { plan: Plan(logbook.cards_for(chosen)) }
   @history = saved_history(chosen)
   if on_trial is some(cards) {
-    @history.record(replace(edit @current, Version { plan: Plan(cards) }))
+    origin: Origin = if cards == logbook.cards_for(chosen) { :replaced } else { :shared }
+    @history.record(replace(edit @current, Version { plan: Plan(cards), origin }))
   }
 
-  @shared = on_trial
   @sliding = none
 }
 
@@ -75,7 +76,7 @@ fn saved_history(chosen: Mission) -> undo.History<Version> {
 
 pub fn fly() {
   @sliding = none
-  replay.start(@mission, @plan.cards())
+  replay.start(@mission, @plan.cards(), @current.origin != :shared)
   Window.scroll_into_view("stage")
 }
 
@@ -98,6 +99,7 @@ pub fn set_amount(id: Int, amount: Int) {
   position = @plan.position(id) else return
   before = @plan.cards()
   card = Card { ..@plan.rows[position].card, amount }
+  if card == before[position] { return }
   if @sliding != id { begin_edit() }
   @current.plan.set(id, card)
   finish_step(before)
@@ -116,10 +118,9 @@ pub fn step_back() {
   if @history.undo(edit @current) { finish_step(before) }
 }
 
-// Coming forward to a shared plan is only trying it out again.
 pub fn step_forward() {
   before = @plan.cards()
-  if @history.redo(edit @current) and @shared != @plan.cards() {
+  if @history.redo(edit @current) {
     finish_step(if @current.origin == :edited { some(before) } else { none })
   }
 }
@@ -128,18 +129,22 @@ fn change(make_change: fn(edit Plan)) {
   before = @plan.cards()
   var changed = copy @plan
   make_change(edit changed)
-  if changed == @plan { return }
-  begin_edit()
+
+  // Two cards that are alike can swap places without changing the plan.
+  is_edit = changed.cards() != before
+  if is_edit { begin_edit() }
   @current.plan = changed
-  finish_step(before)
+  if is_edit { finish_step(before) }
 }
 
+// A change makes a shared plan the person's own, even if they then undo it.
 fn begin_edit() {
+  if @current.origin == :shared { @current.origin = :replaced }
   @history.record(@current)
   @current.origin = :edited
 }
 
 fn finish_step(edited_from: Cards?) {
   @sliding = none
-  logbook.save_cards(@mission, @plan.cards(), edited_from)
+  if @current.origin != :shared { logbook.save_cards(@mission, @plan.cards(), edited_from) }
 }

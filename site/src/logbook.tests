@@ -17,24 +17,24 @@ test "a score is logged once it's been seen, and a worse one doesn't replace it"
   expect text_of(tab, "[role=tab] small") == "11/20"
 }
 
-// Wins First light by a link, and returns what's said of the best score. Braking with more room
-// takes more fuel.
-fn fly_shared_win(tab: BrowserTab, braking_room: Int) -> Text {
-  lean = "lean.25.barge.braking_room.at_most.{braking_room}"
+// Wins First light by changing a shared plan, and returns what's said of the best score. Braking
+// with more room takes more fuel.
+fn fly_a_win(tab: BrowserTab, braking_room: Int) -> Text {
+  lean = "lean.25.barge.braking_room.at_most.500"
   landing = "burn.100.barge.fall_speed.at_most.10~descend.4.against_drift.altitude.at_most.0"
   tab.visit("/#first_light~{lean}~{landing}")
-  tab.click("Skip to the end")
-  expect text_of(tab, ".scoreboard strong") == "20"
+  enter(tab, "Card 1 threshold", "{braking_room}")
+  expect fly_to_the_end(tab) == "20"
   text_of(tab, ".facts")
 }
 
-test "a shared plan's score counts, and a tie goes to the one with more fuel left" {
+test "a tie goes to the one with more fuel left" {
   tab = open_page()
   best = "The engine has 3 restarts. Your best is 20 landed, with 2,351 kg left on average."
-  first = fly_shared_win(tab, 10)
+  first = fly_a_win(tab, 10)
   expect first.contains("Your best is 20 landed") and first != best
-  expect fly_shared_win(tab, 0) == best
-  expect fly_shared_win(tab, 10) == best
+  expect fly_a_win(tab, 0) == best
+  expect fly_a_win(tab, 10) == best
 }
 
 test "each mission gives its own restarts, and a replay that's left early logs no score" {

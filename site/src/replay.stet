@@ -13,6 +13,10 @@ const afterglow = 30
 pub const speeds = [1, 3, 8]
 
 pub var attempt = Attempt(logbook.last_mission(), logbook.cards_for(logbook.last_mission()))
+
+// Whether the plan was the person's own when this flight started. Only then can it set a best.
+var is_own = true
+
 pub var speed = 3
 pub var is_playing = true
 
@@ -30,8 +34,9 @@ pub live is_over = @tick >= @attempt.end()
 
 pub live blame = if @selected is some(number) { diagnose(@attempt, number) } else { none }
 
-pub fn start(mission: Mission, cards: [Card]) {
+pub fn start(mission: Mission, cards: [Card], is_own_plan: Bool) {
   @attempt = Attempt(mission, cards)
+  @is_own = is_own_plan
   @selected = none
   @playhead = 0.0
   @is_playing = true
@@ -72,7 +77,7 @@ pub fn prefers_stillness() -> Bool { Window.matches_media("(prefers-reduced-moti
 
 // A score is only logged once it's been seen, so that the mission's tab doesn't give it away.
 task log_score {
-  run while @is_over
+  run while @is_over and @is_own
   restart on @attempt.mission, @attempt.cards
 
   logbook.save_score(@attempt.mission, @attempt.score())

@@ -138,6 +138,14 @@ test "whatever is done short of changing it, a shared plan is neither scored nor
   }
 }
 
+test "swapping two cards that are alike doesn't make a shared plan one's own" {
+  tab = open_page("{one_coast}~coast.0.upright.clock.at_least.7")
+  tab.focus(css(".cards li:first-child > button"))
+  for key in ["space", "down", "space"] { tab.press(key) }
+
+  expect fly_to_the_end(tab) == "0" and text_of(tab, "[role=tab] small") == ""
+}
+
 type Adoption = changed | changed_back | undone_and_redone | linked_again | linked_then_reset
 
 test "a flight counts however a person comes back to a plan that they've made their own" {
@@ -159,6 +167,13 @@ test "a flight counts however a person comes back to a plan that they've made th
   expect has_no_best(tab)
   tab.click("Skip to the end")
   expect storm_score(tab) == "20/20"
+}
+
+test "a shared plan counts once it's been made one's own in another tab" {
+  (first, second) = (open_page(storm), open_page(storm))
+  for button in ["Add Coast", "Undo"] { second.click(button) }
+
+  expect fly_to_the_end(first) == "20" and storm_score(first) == "20/20"
 }
 
 test "a flight of one's own counts even if the plan is changed while it runs" {
