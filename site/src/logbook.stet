@@ -1,7 +1,7 @@
 // What's kept in the browser between visits: each mission's plans and its best score.
 import json { Json }
 import storage
-import ./rules/attempt { Score }
+import ./rules/attempt { Attempt, Score }
 import ./rules/missions { Mission }
 import ./rules/plan { Cards }
 import ./rules/progress { Progress }
@@ -48,6 +48,8 @@ pub fn save_cards(mission: Mission, cards: Cards, edited_from: Cards?) {
   )
 }
 
-pub fn save_score(mission: Mission, score: Score) {
-  @saved.change(it => it.missions.get_or_insert(mission.name, Progress()).save_score(score))
+pub fn save_score(attempt: Attempt) {
+  @saved.change(
+    it => it.missions.get_or_insert(attempt.mission.name, Progress()).save_score(attempt)
+  )
 }

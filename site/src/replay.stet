@@ -80,7 +80,7 @@ task log_score {
   run while @is_over and @is_own
   restart on @attempt.mission, @attempt.cards
 
-  logbook.save_score(@attempt.mission, @attempt.score())
+  logbook.save_score(@attempt)
 }
 
 task play {

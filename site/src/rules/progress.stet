@@ -1,11 +1,13 @@
 // What's kept of one mission between visits.
 import json { Json }
-import ./attempt { Score }
+import ./attempt { Attempt, Score }
 import ./plan { Cards }
 
 pub type Progress {
   pub readonly cards: Cards? = none,
   pub readonly best: Score? = none,
+  // The plan that set `best`. A best from before these were kept has none.
+  pub readonly best_cards: Cards? = none,
   // The plans that were replaced as a whole, as by a link or by Reset, with the latest last.
   pub readonly set_aside: List<Cards> = [],
 }
@@ -39,7 +41,7 @@ spec fn keeps(progress: Progress, plan: Cards) -> Bool {
 
 // `edited_from` is the plan that these cards are a change to, if there is one.
 pub fn Progress.save_cards(edit self, cards: Cards, edited_from: Cards?) {
-  claim @cards == some(cards) and @best == old @best
+  claim @cards == some(cards) and @best == old @best and @best_cards == old @best_cards
 
   // No plan is lost, other than the one that was edited.
   claim every plan: Cards {
@@ -60,11 +62,27 @@ pub fn Progress.save_cards(edit self, cards: Cards, edited_from: Cards?) {
   @cards = cards
 }
 
-pub fn Progress.save_score(edit self, score: Score) {
+pub fn Progress.save_score(edit self, attempt: Attempt) {
+  spec flown = attempt.score()
   claim @cards == old @cards and @set_aside == old @set_aside
   claim @best
-    == if old @best is some(best) and beats(best, score) { some(best) } else { some(score) }
+    == if old @best is some(best) and beats(best, flown) { some(best) } else { some(flown) }
 
+  // An equal score keeps the earlier plan, if there is one.
+  spec stands = old @best is some(best)
+    and (beats(best, flown) or (best == flown and old @best_cards is not none))
+  claim if stands {
+    identical(self, old self)
+  } else {
+    @best_cards is some(kept) and kept == attempt.cards
+  }
+
+  // A best is never given a plan that wouldn't score just that if it were flown again.
+  claim if not identical(self, old self) and @best_cards is some(kept) {
+    if Attempt.new(attempt.mission, kept) returns again { @best == some(again.score()) }
+  }
+
+  score = attempt.score()
   @best = max(score, @best else score)
 }
 
