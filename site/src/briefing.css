@@ -1,6 +1,8 @@
 h2 { line-height: 1.75rem }
 p { margin: 0.25rem 0 0; line-height: 1.4 }
-.facts { color: var(--muted-foreground); font-size: 0.8125rem }
+.record { display: flex; align-items: center; gap: 0.625rem }
+.record button { flex: none }
+.facts { flex: 1; color: var(--muted-foreground); font-size: 0.8125rem }
 
 .next {
   display: flex;

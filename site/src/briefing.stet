@@ -6,14 +6,21 @@ import ./rules/instruments { Gauge }
 import ./rules/missions { Mission, briefing, fleet_size }
 
 pub view Briefing(mission: Mission) {
+  live best = logbook.best_for(mission)
+
   <h2>{mission.title}</h2>
   <p>{briefing(mission)}</p>
-  <p class="facts">
-    "The engine has {mission.restarts.with_noun("restart", "restarts")}."
-    if logbook.best_for(mission) is some(best) and best.landed > 0 {
-      " Your best is {best.landed} landed, with {Gauge.fuel.show_whole(best.spare_fuel)} left on average."
+  <div class="record">
+    <p class="facts">
+      "The engine has {mission.restarts.with_noun("restart", "restarts")}."
+      if @best is some(best) and best.landed > 0 {
+        " Your best is {best.landed} landed, with {Gauge.fuel.show_whole(best.spare_fuel)} left on average."
+      }
+    </p>
+    if @best is some(best) and best.landed > 0 and logbook.best_cards_for(mission) is not none {
+      <button class="small" on.click={desk.fly_best()}>"Fly my best"</button>
     }
-  </p>
+  </div>
   <div class="next" role="status"><NextStep mission={mission}/></div>
 }
 

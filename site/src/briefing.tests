@@ -1,5 +1,5 @@
 import test_tabs { BrowserTab }
-import ./helpers { enter, fly_to_the_end, headings, open_page, text_of }
+import ./helpers { enter, fly_to_the_end, headings, open_mission, open_page, text_of }
 
 with test_tabs
 
@@ -51,4 +51,57 @@ test "a best whose plan is missing or can't be read has no button until it's equ
   expect text_of(tab, ".facts") == best_win and not tab.is_visible("Fly my best")
   expect fly_at(tab, "2400") == "20"
   expect text_of(tab, ".facts") == best_win and tab.is_visible("Fly my best")
+}
+
+test "each mission has its own best to fly, once a booster has landed" {
+  tab = open_page()
+  expect not tab.is_visible("Fly my best")
+  tab.click("Skip to the end")
+  expect tab.is_visible("Fly my best")
+  open_mission(tab, 5)
+  tab.click("Skip to the end")
+  expect text_of(tab, "[role=tab] small") == "11/20 | 0/20" and not tab.is_visible("Fly my best")
+}
+
+test "the plan that's kept is the one that was flown, even if it's changed while it flies" {
+  tab = open_page()
+  enter(tab, "Card 1 threshold", "2400")
+  tab.click("Fly the new plan")
+  enter(tab, "Card 1 threshold", "900")
+  for button in ["Skip to the end", "Fly my best"] { tab.click(button) }
+
+  expect tab.value("Card 1 threshold") == "2400"
+}
+
+type Setting = own_plan | friends_link | link_to_my_best | pressed_before | undone | edited_best
+
+test "whatever is on show, Fly my best saves the best plan and costs no other" {
+  set_time_limit(120s)
+  tab = open_page()
+  expect fly_at(tab, "2400") == "20"
+  tab.click("Share")
+  best_link = tab.copied() else panic("nothing was copied")
+  enter(tab, "Card 1 threshold", "900")
+  setting = each(Setting.all)
+  match setting {
+    :own_plan => {}
+    :friends_link => tab.visit("/#first_light~coast.0.upright.clock.at_least.7")
+    :link_to_my_best => tab.visit("/#{best_link.cut('#').1 else ""}")
+    :pressed_before => tab.click("Fly my best")
+    :undone => for button in ["Fly my best", "Undo"] { tab.click(button) }
+    :edited_best => {
+      tab.click("Fly my best")
+      enter(tab, "Card 1 threshold", "2000")
+    }
+  }
+
+  tab.click("Fly my best")
+  tab.reload()
+  var found: List<Text> = [tab.value("Card 1 threshold")]
+  while tab.is_enabled("Undo") {
+    tab.click("Undo")
+    found.push(tab.value("Card 1 threshold"))
+  }
+
+  expect found.join(" ") == if setting == :edited_best { "2400 2000 900" } else { "2400 900" }
 }

@@ -86,6 +86,11 @@ pub fn fly_with(position: Size, until: Condition) {
   fly()
 }
 
+pub fn fly_best() {
+  replace_plan(logbook.best_cards_for(@mission) else return)
+  fly()
+}
+
 pub fn add_card(maneuver: Maneuver) { change(it => it.add(fresh_card(maneuver))) }
 
 pub fn remove_card(id: Int) { change(it => it.remove(id)) }
@@ -106,12 +111,7 @@ pub fn set_amount(id: Int, amount: Int) {
   @sliding = id
 }
 
-pub fn start_over() {
-  draft = Plan(@mission.first_draft())
-  if draft == @plan { return }
-  @history.record(replace(edit @current, Version { plan: draft }))
-  finish_step(none)
-}
+pub fn start_over() { replace_plan(@mission.first_draft()) }
 
 pub fn step_back() {
   before = if @current.origin == :edited { some(@plan.cards()) } else { none }
@@ -123,6 +123,13 @@ pub fn step_forward() {
   if @history.redo(edit @current) {
     finish_step(if @current.origin == :edited { some(before) } else { none })
   }
+}
+
+// If these cards are only on show from a link, they still have to replace the person's own.
+fn replace_plan(cards: [Card]) {
+  if cards == @plan.cards() and @current.origin != :shared { return }
+  @history.record(replace(edit @current, Version { plan: Plan(cards) }))
+  finish_step(none)
 }
 
 fn change(make_change: fn(edit Plan)) {

@@ -40,6 +40,10 @@ pub fn set_aside_for(mission: Mission) -> List<Cards> {
 
 pub fn best_for(mission: Mission) -> Score? { @saved.value.missions.get(mission.name)?.best }
 
+pub fn best_cards_for(mission: Mission) -> Cards? {
+  @saved.value.missions.get(mission.name)?.best_cards
+}
+
 pub fn save_mission(mission: Mission) { @saved.change(it => it.last_mission = mission) }
 
 pub fn save_cards(mission: Mission, cards: Cards, edited_from: Cards?) {

@@ -246,10 +246,10 @@ test "a logbook is read back as it was written" (logbook: Logbook) {
   expect read_logbook(json.encode(logbook)) == logbook
 }
 
-// The text of a logbook that has these six parts.
+// The text of a logbook that has these seven parts.
 fn logbook_text(parts: [Text]) -> Text {
-  progress =
-    `"cards":` + parts[1] + `,"best":` + parts[2] + `,"set_aside":[` + parts[3..5].join(",")
+  best = `"best":` + parts[2] + `,"best_cards":` + parts[6]
+  progress = `"cards":` + parts[1] + "," + best + `,"set_aside":[` + parts[3..5].join(",")
   `{"last_mission":`
     + parts[0]
     + `,"missions":{"fumes":{`
@@ -260,7 +260,7 @@ fn logbook_text(parts: [Text]) -> Text {
 }
 
 test "whichever part of a logbook is damaged, all the others are read" (
-  plans: (Cards, Cards, Cards),
+  plans: (Cards, Cards, Cards, Cards),
   best: Score,
   other: Progress,
 ) {
@@ -271,6 +271,7 @@ test "whichever part of a logbook is damaged, all the others are read" (
     json.encode(plans.1),
     json.encode(plans.2),
     json.encode(other),
+    json.encode(plans.3),
   ]
 
   damaged = each(0..parts.size)
@@ -280,6 +281,7 @@ test "whichever part of a logbook is damaged, all the others are read" (
   expect logbook.last_mission == if damaged == 0 { :first_light } else { :fumes }
   expect fumes.cards == if damaged == 1 { none } else { some(plans.0) }
   expect fumes.best == if damaged == 2 { none } else { some(best) }
+  expect fumes.best_cards == if damaged == 6 { none } else { some(plans.3) }
   expect fumes.set_aside == match damaged {
     3 => [plans.2]
     4 => [plans.1]

@@ -99,13 +99,23 @@ test "once a shared plan is changed, only the flights that start from then on co
 }
 
 // What a person can do with a shared plan, short of changing it.
-type Move = undo | redo | reset | reload | other_mission | link_again | still_slider | other_tab
+type Move =
+  | undo
+  | redo
+  | reset
+  | fly_best
+  | reload
+  | other_mission
+  | link_again
+  | still_slider
+  | other_tab
 
 fn make(tab: BrowserTab, move: Move) {
   match move {
     :undo => if tab.is_enabled("Undo") { tab.click("Undo") }
     :redo => if tab.is_enabled("Redo") { tab.click("Redo") }
     :reset => tab.click("Reset")
+    :fly_best => tab.click("Fly my best")
     :reload => tab.reload()
     :other_mission => for number in [1, 5] { open_mission(tab, number) }
     :link_again => tab.visit(storm)
@@ -121,6 +131,11 @@ fn make(tab: BrowserTab, move: Move) {
 test "whatever is done short of changing it, a shared plan is neither scored nor saved" {
   set_time_limit(120s)
   tab = open_page(storm)
+
+  // The person's own plan has four cards, and lands only some.
+  tab.click("Add Coast")
+  tab.type("Card 4 speed", "5")
+  expect fly_to_the_end(tab) == "14"
   first = each(Move.all)
   for second in Move.all {
     tab.visit(storm)
@@ -131,8 +146,9 @@ test "whatever is done short of changing it, a shared plan is neither scored nor
 
     _ = fly_to_the_end(tab)
 
-    // Only the shared plan wins, and only it has three cards.
-    expect storm_score(tab) != "20/20"
+    expect storm_score(tab) == "14/20"
+
+    // Only the shared plan has three cards.
     saved = saved_progress(tab, :night_storm)
     expect saved.cards?.size != 3 and saved.set_aside.all(cards => cards.size != 3)
   }

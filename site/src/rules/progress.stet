@@ -21,6 +21,7 @@ pub fn Progress.salvage(saved: json.Node) -> Progress {
   var progress = Progress {
     cards: readable<Cards>(saved.at("cards")),
     best: readable<Score>(saved.at("best")),
+    best_cards: readable<Cards>(saved.at("best_cards")),
   }
 
   items = saved.at("set_aside").as_list() else return progress
@@ -83,7 +84,12 @@ pub fn Progress.save_score(edit self, attempt: Attempt) {
   }
 
   score = attempt.score()
-  @best = max(score, @best else score)
+  if @best is some(best) and (best > score or (best == score and @best_cards is not none)) {
+    return
+  }
+
+  @best = score
+  @best_cards = attempt.cards
 }
 
 // More landings win, and then more fuel. This doesn't rest on the order of a Score's fields.
