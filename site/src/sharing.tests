@@ -6,6 +6,7 @@ import ./helpers {
 with test_tabs
 
 const one_coast = "/#fumes~coast.0.upright.clock.at_least.7"
+const refusal = "That link doesn't hold a plan that can be flown."
 
 test "a copied link carries the mission and the plan" {
   tab = open_page()
@@ -58,8 +59,39 @@ test "going back and forth by Undo and Redo doesn't make a shared plan one's own
 
 test "a broken link says so, and leaves the plan alone" {
   tab = open_page("/#fumes~coast.0.upr")
-  expect tab.is_visible("That link doesn't hold a plan that can be flown.")
+  expect tab.is_visible(refusal)
   expect text_of(tab, ".debrief h2") == "First light"
+}
+
+fn copy_fragment(tab: BrowserTab) -> Text {
+  tab.click("Share")
+  tab.copied()?.cut('#').1 else panic("no link was copied")
+}
+
+test "a copied link opens as its plan, and every shorter start of it changes nothing" {
+  set_time_limit(120s)
+  tab = open_page()
+  if each(false, true) {
+    for _ in 0..4 { tab.click("Remove card 1") }
+  }
+
+  (fragment, cards) = (copy_fragment(tab), headings(tab))
+  tab.click("Add Lean")
+  open_mission(tab, 3)
+  tab.click("Pause")
+  tab.click("Dismiss")
+  saved = tab.stored(:local, "logbook")
+  for size in 1..fragment.size {
+    tab.visit("/#{fragment[..size]}")
+    expect text_of(tab, ".debrief h2") == "On fumes"
+    expect headings(tab) == "1. Lean | 2. Burn | 3. Descend" and tab.is_visible(refusal)
+    tab.click("Dismiss")
+  }
+
+  expect tab.stored(:local, "logbook") == saved
+  tab.visit("/#{fragment}")
+  expect text_of(tab, ".debrief h2") == "First light" and headings(tab) == cards
+  expect not tab.is_visible(refusal)
 }
 
 // A friend's winning plan.
