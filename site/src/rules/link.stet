@@ -28,6 +28,12 @@ pub fn decode(text: Str) -> Shared? {
   if cards.size <= most_cards { Shared { mission, cards } } else { none }
 }
 
+// However much is lost from its end, a link doesn't open.
+pub proof fn cut_link_is_refused(shared: Shared, start: Str) {
+  require encode(shared).starts_with(start) and start.size < encode(shared).size
+  claim decode(start) is none
+}
+
 fn decode_card(text: Str) -> Card? {
   words = text.split('.').list()
   [name, number, aim, gauge, comparison, threshold] = words else return none

@@ -2,6 +2,11 @@ test "any plan comes back from its link" (shared: Shared) {
   expect decode(encode(shared)) == shared
 }
 
+test "no shorter start of any plan's link opens" (shared: Shared) {
+  text = encode(shared)
+  for size in 0..text.size { expect decode(text[..size]) is none }
+}
+
 test "a link that's cut short, too long or out of range is refused" {
   card = "~burn.100.barge.fall_speed.at_most.20"
   expect decode("fumes{card.repeat(8)}") is not none
