@@ -1,4 +1,6 @@
-// A mission and a plan as the text of a link, such as "fumes~burn.100.barge.fall_speed.at_most.20".
+// A mission and a plan as the text of a link, such as
+// "42~fumes~burn.100.barge.fall_speed.at_most.20". The number is the size of the rest. It comes
+// first, so that what's left of a cut link can't pass for an older link, which has no number.
 import ./cards { Aim, Card, Comparison, Condition, Maneuver }
 import ./instruments { Gauge }
 import ./missions { Mission }
@@ -13,13 +15,19 @@ pub fn encode(shared: Shared) -> Text {
     text.add(".{card.until.gauge.name}.{card.until.comparison.name}.{card.until.threshold}")
   }
 
-  text
+  "{text.size}~{text}"
 }
 
 pub fn decode(text: Str) -> Shared? {
   // A link can come from anyone.
   claim never panics
 
+  (first, rest) = text.cut('~')
+  size = first.to_int() else return decode_plan(text)
+  if rest is some(plan) and plan.size == size { decode_plan(plan) } else { none }
+}
+
+fn decode_plan(text: Str) -> Shared? {
   parts = text.split('~').list()
   mission = try Mission.from_name(try parts.first())
   var cards = List<Card>()
