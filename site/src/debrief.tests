@@ -1,4 +1,4 @@
-import test_tabs { css }
+import test_tabs { BrowserTab, css }
 import ./helpers { open_at_the_end, open_page, text_of }
 
 with test_tabs
@@ -19,6 +19,18 @@ test "sorting the roster by wind shows that the headwinds were lost" {
   tab.click("Wind")
   expect tab.texts(css(".result")).map(it => if it == "Landed" { "o" } else { "x" }).join("")
     == "xxxxxxxxooooooooooxo"
+}
+
+// The boosters' numbers, from the top of the roster down.
+fn order(tab: BrowserTab) -> List<Text> { tab.texts(css(".roster tbody tr > :first-child")) }
+
+test "the roster is still sorted by wind after a debrief" {
+  tab = open_at_the_end()
+  tab.click("Wind")
+  expect order(tab)[..3] == ["9", "18", "6"]
+  for button in ["Booster 9: In the sea", "Back to the fleet"] { tab.click(button) }
+
+  expect order(tab)[..3] == ["9", "18", "6"]
 }
 
 test "a debrief gives the booster's conditions, and each limit that it met or broke" {
