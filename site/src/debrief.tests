@@ -1,5 +1,5 @@
 import test_tabs { BrowserTab, css }
-import ./helpers { open_at_the_end, open_page, text_of }
+import ./helpers { fly_to_the_end, open_at_the_end, open_mission, open_page, text_of }
 
 with test_tabs
 
@@ -31,6 +31,37 @@ test "the roster is still sorted by wind after a debrief" {
   for button in ["Booster 9: In the sea", "Back to the fleet"] { tab.click(button) }
 
   expect order(tab)[..3] == ["9", "18", "6"]
+}
+
+test "the roster keeps any column and direction through all but a reload" {
+  set_time_limit(120s)
+  tab = open_at_the_end()
+  by_number = order(tab)
+  (column, direction) = each(
+    ("#", "descending"),
+    ("Result", "ascending"),
+    ("Wind", "descending"),
+    ("Fuel", "ascending"),
+    ("Swell", "descending"),
+  )
+  tab.click(column)
+  if direction == "descending" { tab.click(column) }
+  sorted = order(tab)
+  expect sorted != by_number
+
+  for button in ["Show me one", "Back to the fleet"] { tab.click(button) }
+
+  expect order(tab) == sorted
+  tab.click("Show me one")
+  expect fly_to_the_end(tab) == "11" and order(tab) == sorted
+  tab.click("Show me one")
+  open_mission(tab, 2)
+  expect text_of(tab, "th[aria-sort={direction}]") == column
+  open_mission(tab, 1)
+  tab.click("Skip to the end")
+  expect order(tab) == sorted
+  tab.reload()
+  expect order(tab) == by_number
 }
 
 test "a debrief gives the booster's conditions, and each limit that it met or broke" {
