@@ -1,6 +1,6 @@
 // A table of the twenty descents. Sorting it shows what the lost ones have in common.
 import fields
-import extra/data_table { column }
+import extra/data_table { Query, column }
 import ./replay
 import ./rules/attempt { Booster }
 import ./rules/fate { fate_of }
@@ -31,6 +31,9 @@ fn entry_for(booster: Booster, tick: Int) -> Entry {
   }
 }
 
+// The sort is kept here, since a debrief takes the table off the page.
+var query = Query {}
+
 pub view Roster() {
   live entries = replay.attempt.boosters.map(booster => entry_for(booster, replay.tick))
   live columns = [
@@ -40,7 +43,7 @@ pub view Roster() {
     column("fuel", "Fuel", numeric: true),
     column("swell", "Swell", numeric: true),
   ]
-  live table = data_table.table(@entries, entry => "{entry.number}", @columns)
+  live table = data_table.table(@entries, entry => "{entry.number}", @columns, @query, on.query: @query = value)
 
   <data_table.Table table={@table} label="The twenty descents" cards={false} class="roster">
     view cell(entry, field) {
