@@ -1,7 +1,7 @@
 // Booster 9 starts with 5,600 kg and splashes at 20.2 s with 3,500 kg. At 300 kg a second, its burn
 // must have begun at 13.2 s. The strips run on to 26.6 s, when its rerun lands.
 import test_tabs { BrowserTab, css, role }
-import ./helpers { open_at_the_end, text_of }
+import ./helpers { open_at_the_end, open_page, text_of }
 
 with test_tabs
 
@@ -55,4 +55,21 @@ test "dragging along a trace replays the flight, until the pointer is let go" {
   tab.point_at(strip, 5.0, 10.0)
   expect text_of(tab, ".clock") == "15.2 s"
   expect tab.texts(css(".traces strong"))[6..] == ["5,000.0 kg", "100%"]
+}
+
+// Card 2 lasts a fifth of a second, and the cards run out just above the deck.
+const short_phases = "/#first_light~coast.0.upright.clock.at_least.1"
+  + "~coast.0.upright.altitude.at_most.2800~lean.20.barge.altitude.at_most.660"
+  + "~burn.100.barge.fall_speed.at_most.15~descend.4.barge.altitude.at_most.3"
+
+// Returns the labels that show in booster 1's strip of cards, none of which may be clipped.
+fn band_labels(tab: BrowserTab) -> Text {
+  for button in ["Skip to the end", "Show me one"] { tab.click(button) }
+
+  expect not tab.overflows_horizontally(css(".bands span"))
+  tab.texts(css(".bands span")).filter(label => label != "").join(" ")
+}
+
+test "a very short phase has no number, and the others have theirs" {
+  expect band_labels(open_page(short_phases)) == "3 4 5"
 }
