@@ -73,3 +73,21 @@ fn band_labels(tab: BrowserTab) -> Text {
 test "a very short phase has no number, and the others have theirs" {
   expect band_labels(open_page(short_phases)) == "3 4 5"
 }
+
+test "no label is clipped, for phases of any length on any screen" {
+  set_time_limit(120s)
+
+  // Each card has a longer share of the fall than the last, and then the cards run out.
+  var link = "/#first_light"
+  for altitude in [2990, 2950, 2880, 2770, 2600, 2350, 1950, each(20, 200, 300, 900)] {
+    link.add("~coast.0.upright.altitude.at_most.{altitude}")
+  }
+
+  tab = open_page(link)
+  labels = band_labels(tab)
+  expect labels.contains("5 6 7 8") and labels.ends_with("none") == link.ends_with(".900")
+  for width in [320, 390, 700, 740, 1100] {
+    tab.resize(width, 800)
+    expect not tab.overflows_horizontally(css(".bands span"))
+  }
+}
