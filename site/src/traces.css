@@ -10,7 +10,11 @@
 .axis { display: flex; justify-content: space-between }
 
 .bands { display: flex; color: var(--night); font-size: 0.6875rem; font-weight: 700; text-align: center }
-.bands span { overflow: hidden; border-radius: 3px }
+.bands span { container-type: inline-size; height: 1lh; border-radius: 3px }
+
+/* A band that's too narrow for its label has none. */
+@container (width < 1.2ch) { .bands b { display: none } }
+@container (width < 4.5ch) { .bands .word { display: none } }
 
 svg { width: 100%; border-radius: 3px; background: var(--panel); cursor: ew-resize; touch-action: pan-y; user-select: none }
 polyline { fill: none; stroke-width: 1.6; stroke-linejoin: round }

@@ -22,7 +22,11 @@ pub view Traces(cards: [Card], flight: Flight, rerun: Rerun?) {
           style.width="{100.0 * F64(stretch.to - stretch.from) / F64(@ticks)}%"
           style.background-color={colors.of_phase(cards, stretch.phase)}
         >
-          if stretch.phase < cards.size { "{stretch.phase + 1}" } else { "none" }
+          if stretch.phase < cards.size {
+            <b>"{stretch.phase + 1}"</b>
+          } else {
+            <b class="word">"none"</b>
+          }
         </span>
       }
     </div>
