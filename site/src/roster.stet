@@ -43,7 +43,13 @@ pub view Roster() {
     column("fuel", "Fuel", numeric: true),
     column("swell", "Swell", numeric: true),
   ]
-  live table = data_table.table(@entries, entry => "{entry.number}", @columns, @query, on.query: @query = value)
+  live table = data_table.table(
+    @entries,
+    entry => "{entry.number}",
+    @columns,
+    @query,
+    on.query: @query = value,
+  )
 
   <data_table.Table table={@table} label="The twenty descents" cards={false} class="roster">
     view cell(entry, field) {
