@@ -2,7 +2,7 @@
 // (booster 9) to 148.5 m right of it (booster 6). With their margins, that makes 1.608 pixels to
 // the meter, and puts the middle of the deck at 388.
 import test_tabs { BrowserTab, css, wait }
-import ../helpers { open_at_the_end, open_page, text_of }
+import ../helpers { open_at_the_end, open_mission, open_page, text_of }
 
 with test_tabs
 
@@ -51,6 +51,24 @@ test "the yellow stripe covers the 25 m in which a landing counts" {
   // The close-up has 5.086 pixels to the meter, so the stripe runs from 229 to 483.
   stripe = [226.0, 231.0, 481.0, 486.0].map(x => color_at(tab, x, -3.0) == (255, 210, 63))
   expect stripe == [false, true, true, false]
+}
+
+test "Night storm's barge stands out in the wide shot, on any screen" {
+  set_time_limit(120s)
+  tab = open_page()
+  open_mission(tab, 5)
+  tab.click("Pause")
+  (width, height) = each((390, 800), (1440, 900), (2560, 1440))
+  tab.resize(width, height)
+  wait(2s)
+
+  // Every fourth pixel of the left half is tried, through the hull and then through the
+  // searchlights.
+  across = tab.bounding_box(css("canvas")).width.to_int_clamped(0) / 8
+  for (above_deck, least_red, least_count) in [(-5.0, 200, 4), (40.0, 120, 2)] {
+    reds = List.filled_by(across, i => color_at(tab, 4.0 * F64(i), above_deck).0)
+    expect reds.count(red => red >= least_red) >= least_count
+  }
 }
 
 test "the selected booster stands solid where it landed" {
