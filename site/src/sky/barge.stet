@@ -4,6 +4,9 @@ import ../rules/landing { Limit, deck_reach }
 import ./camera { Camera }
 import ./shapes { Pen, disc, glow, polygon }
 
+// The searchlights reach this many pixels into the sky.
+const beam_height = 150.0
+
 pub fn draw(pen: Pen, camera: Camera) {
   // The floodlights mark the spot even when the barge is a speck.
   reach = max(60.0 * camera.scale_x, 44.0)
@@ -16,6 +19,38 @@ pub fn draw(pen: Pen, camera: Camera) {
   draw_end(pen, lamp: "#6dffa8")
   pen.scale(-1, 1)
   draw_end(pen, lamp: "#ff6b6b")
+  pen.restore()
+}
+
+// From far off at night, the hull is as dark as the sea, so it's picked out in light. This fades as
+// the camera closes in. It's drawn in pixels, so that it's as easy to see on a phone.
+pub fn draw_night_lights(pen: Pen, camera: Camera) {
+  reach = max(F64(deck_reach) * camera.scale_x, 9.0)
+  depth = max(5.0 * camera.scale_x, 7.0)
+  meters_in_view = camera.deck.y / camera.scale_y
+  pen.save()
+  pen.global_alpha = ((meters_in_view - 300.0) / 300.0).clamp(0.0, 1.0)
+  glow(pen, camera.deck, reach + 50.0, 34.0, "255 226 150", 0.55)
+  pen.translate(camera.deck.x, camera.deck.y)
+  pen.fill_style = "#dfe6f5"
+  polygon(pen, [(-reach, 0.0), (reach, 0.0), (reach - 3.0, depth), (3.0 - reach, depth)])
+  pen.fill_style = "#ffd23f"
+  stripe = F64(Limit.position.most) * camera.scale_x
+  pen.fill_rect(-stripe, 0, 2.0 * stripe, 3)
+
+  beam = pen.create_linear_gradient(0, 0, 0, -beam_height)
+  beam.add_color_stop(0, "rgb(255 240 200 / 0.7)")
+  beam.add_color_stop(1, "rgb(255 240 200 / 0)")
+  pen.fill_style = beam
+  for side in [-1.0, 1.0] {
+    polygon(pen, [
+      (side * (reach - 3.0), 0.0),
+      (side * reach, 0.0),
+      (side * (reach + 44.0), -beam_height),
+      (side * (reach + 14.0), -beam_height),
+    ])
+  }
+
   pen.restore()
 }
 

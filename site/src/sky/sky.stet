@@ -58,6 +58,7 @@ fn scene_of(attempt: Attempt, camera: Camera) -> Scene {
 fn paint(pen: CanvasRenderingContext2D, scene: Scene, seconds: F64) {
   scenery.draw(pen, scene.camera, scene.attempt.mission, seconds)
   barge.draw(pen, scene.camera)
+  if scene.attempt.mission == :night_storm { barge.draw_night_lights(pen, scene.camera) }
   if replay.blame is some(blame) { fleet.draw_rerun(pen, scene.camera, blame.rerun.flight) }
   fleet.draw(pen, scene)
   buoys.draw(pen, scene)
