@@ -43,6 +43,21 @@ test "with reduced motion, a link opens on its result too" {
   expect tab.is_visible("Play") and text_of(tab, ".others") == "20 lost, 0 in the air"
 }
 
+test "with reduced motion, arriving by a link logs no score for the plan that it covers" {
+  tab = test_tabs.open_blank_tab()
+  tab.set_reduced_motion(true)
+  tab.visit("/#{each("first_light", "fumes")}~coast.0.upright.clock.at_least.7")
+  expect text_of(tab, ".others") == "20 lost, 0 in the air"
+    and text_of(tab, "[role=tab] small") == ""
+}
+
+test "with reduced motion, a link that's refused opens on the result of one's own plan" {
+  tab = test_tabs.open_blank_tab()
+  tab.set_reduced_motion(true)
+  tab.visit("/#42~fumes")
+  expect tab.is_visible("Play") and text_of(tab, "[role=tab] small") == "11/20"
+}
+
 type Arrival = reload | link | mission_tab | next_mission
 
 test "with reduced motion, however a person arrives, nothing plays until they ask" {
