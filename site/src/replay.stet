@@ -71,8 +71,6 @@ pub fn spare_the_motion() {
   if prefers_stillness() { go_to(@length) }
 }
 
-task arrive { spare_the_motion() }
-
 pub fn prefers_stillness() -> Bool { Window.matches_media("(prefers-reduced-motion: reduce)") }
 
 // A score is only logged once it's been seen, so that the mission's tab doesn't give it away.

@@ -3,6 +3,7 @@ import browser
 import router
 import widgets/toasts
 import ./desk
+import ./replay
 import ./rules/link { Shared }
 
 pub action copy_link() {
@@ -33,3 +34,6 @@ task open_link {
   // Otherwise a reload would open the link again, over any changes.
   router.replace("#")
 }
+
+// This has to start after open_link, or it would log the score of a replay that the link replaces.
+task arrive { replay.spare_the_motion() }
