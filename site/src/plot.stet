@@ -22,15 +22,15 @@ pub fn Channel.read_from(self, sample: Sample) -> Int {
   }
 }
 
-pub fn Channel.show(self, sample: Sample) -> Text {
+pub fn Channel.show(self, reading: Int) -> Text {
   match self {
-    :gauge(gauge) => gauge.show(@read_from(sample))
-    :throttle => "{@read_from(sample)}%"
+    :gauge(gauge) => gauge.show(reading)
+    :throttle => "{reading}%"
   }
 }
 
 // A strip spans `ticks` from left to right, and `low` to `high` from bottom to top.
-pub type Plot { channel: Channel, ticks: Int, low: Int, high: Int }
+pub type Plot { channel: Channel, ticks: Int, pub readonly low: Int, pub readonly high: Int }
 
 // The scale always includes zero.
 pub fn Plot.new(channel: Channel, ticks: Int, flights: [Flight]) -> Plot {

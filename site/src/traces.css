@@ -1,13 +1,24 @@
 .traces {
   display: grid;
-  grid-template-columns: 4.75rem minmax(0, 1fr);
-  gap: 3px 0.25rem;
+  grid-template-columns: 4.5rem minmax(0, 1fr) 3.125rem;
+  gap: 0.375rem 0.25rem;
   align-items: center;
   margin-top: 0.75rem;
 }
 .label, .axis { margin: 0; color: var(--muted-foreground); font-size: 0.6875rem; line-height: 1.3 }
+.label { grid-column: 1; white-space: nowrap }
 .label strong { display: block; color: var(--foreground); font-size: 0.8125rem; font-variant-numeric: tabular-nums }
 .axis { display: flex; justify-content: space-between }
+.scale {
+  display: grid;
+  align-content: space-between;
+  align-self: stretch;
+  margin: 0;
+  color: var(--muted-foreground);
+  font-size: 0.625rem;
+  line-height: 1.1;
+  white-space: nowrap;
+}
 
 .bands { display: flex; color: var(--night); font-size: 0.6875rem; font-weight: 700; text-align: center }
 .bands span { container-type: inline-size; height: 1lh; border-radius: 3px }

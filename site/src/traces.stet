@@ -31,7 +31,9 @@ pub view Traces(cards: [Card], flight: Flight, rerun: Rerun?) {
       }
     </div>
     for channel in channels key channel.label() {
-      <p class="label">{channel.label()}<strong>{channel.show(flight.at(replay.tick))}</strong></p>
+      <p class="label">
+        {channel.label()}<strong>{channel.show(channel.read_from(flight.at(replay.tick)))}</strong>
+      </p>
       <Strip cards={cards} flight={flight} rerun={rerun} channel={channel} ticks={@ticks}/>
     }
     <span class="label now">"at {Gauge.clock.show(min(replay.tick, flight.end()))}"</span>
@@ -94,6 +96,9 @@ view Strip(cards: [Card], flight: Flight, rerun: Rerun?, channel: Channel, ticks
     }
     <Cursor scale={@scale} end={flight.end()}/>
   </svg>
+  <p class="scale">
+    <span>{channel.show(@scale.high)}</span><span>{channel.show(@scale.low)}</span>
+  </p>
 }
 
 // Only this view reads the replay's tick, so that the lines aren't rebuilt as it plays.

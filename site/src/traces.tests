@@ -19,6 +19,19 @@ test "the readouts of a booster that's down are those of its touchdown" {
   expect text_of(tab, ".bands span, .now") == "1 | 2 | 3 | at 20.2 s"
 }
 
+// The top and the bottom of one strip.
+fn scale_of(tab: BrowserTab, label: Str) -> Text {
+  text_of(tab, "[aria-label='Trace of {label}'] + .scale span")
+}
+
+test "each strip's top and bottom are labeled" {
+  tab = open_booster_9()
+  expect tab.count(css(".scale span")) == 16
+  expect scale_of(tab, "fuel") == "5,600.0 kg | 0.0 kg"
+  expect scale_of(tab, "tilt") == "20.0° | 0.0°" and scale_of(tab, "throttle") == "100% | 0%"
+  expect scale_of(tab, "braking room") == "2,249.8 m | -40.1 m"
+}
+
 test "the fuel's trace is level until the handover's dot, and falls from there" {
   tab = open_booster_9()
   burn = tab.attribute(css("[aria-label='Trace of fuel'] [stroke='#ffa63d']"), "points") else ""
