@@ -1,6 +1,7 @@
 // Where an instrument trace goes in its strip.
 import ./rules/flight { Flight, Sample }
-import ./rules/instruments { Gauge }
+import ./rules/instruments { Gauge, ticks_per_second }
+import ./rules/landing { Limit }
 
 pub const width = 240.0
 pub const height = 40.0
@@ -29,30 +30,59 @@ pub fn Channel.show(self, reading: Int) -> Text {
   }
 }
 
-// A strip spans `ticks` from left to right, and `low` to `high` from bottom to top.
-pub type Plot { channel: Channel, ticks: Int, pub readonly low: Int, pub readonly high: Int }
+pub fn Channel.limit(self) -> Limit? { Limit.all.first_where(limit => self == :gauge(limit.gauge)) }
 
-// The scale always includes zero.
-pub fn Plot.new(channel: Channel, ticks: Int, flights: [Flight]) -> Plot {
-  var plot = Plot { channel, ticks, low: 0, high: if channel == :throttle { 100 } else { 10 } }
+// The ticks at the left and right edges of the strips.
+pub data Span { from: Size, to: Size }
+
+pub const ending_seconds = 5
+
+pub fn ending_of(flight: Flight) -> Span {
+  Span { from: max(flight.end() - ending_seconds * ticks_per_second, 0), to: flight.end() }
+}
+
+// How far across a tick is, from 0 at the left edge to 1 at the right.
+pub fn Span.share(self, tick: Int) -> F64 { F64(tick - @from) / F64(@to - @from) }
+
+pub fn Span.tick_at(self, share: F64) -> Int {
+  (F64(@from) + share * F64(@to - @from)).round().to_int_clamped(@from, @to)
+}
+
+// A strip runs from `low` at the bottom to `high` at the top, and may have a line at a limit.
+pub type Plot {
+  channel: Channel,
+  span: Span,
+  pub readonly low: Int,
+  pub readonly high: Int,
+  pub readonly limit: Limit?,
+}
+
+// The scale always includes zero and the limit, and all that these flights read within the span.
+pub fn Plot.new(channel: Channel, span: Span, flights: [Flight], limit: Limit?) -> Plot {
+  high = if channel == :throttle { 100 } else { 10 * (limit?.most else 1) }
+  var plot = Plot { channel, span, low: 0, high, limit }
   for flight in flights {
-    for sample in flight.samples {
-      plot.low = min(plot.low, channel.read_from(sample))
-      plot.high = max(plot.high, channel.read_from(sample))
+    for tick in span.from..=span.to {
+      reading = channel.read_from(flight.at(tick))
+      plot.low = min(plot.low, reading)
+      plot.high = max(plot.high, reading)
     }
   }
 
   plot
 }
 
-pub fn Plot.x(self, tick: Int) -> F64 { (width * F64(tick) / F64(@ticks)).round_to(1) }
+pub fn Plot.x(self, tick: Int) -> F64 { (width * @span.share(tick)).round_to(1) }
 
-pub fn Plot.y(self, sample: Sample) -> F64 {
-  share = F64(@channel.read_from(sample) - @low) / F64(@high - @low)
+pub fn Plot.y(self, reading: Int) -> F64 {
+  share = F64(reading - @low) / F64(@high - @low)
   (height - margin - share * (height - 2.0 * margin)).round_to(1)
 }
 
 // The `points` of an SVG polyline.
 pub fn Plot.points(self, samples: [Sample]) -> Text {
-  samples.map(sample => "{@x(sample.readings.clock)},{@y(sample)}").join(" ")
+  samples
+    .filter(sample => @span.from <= sample.readings.clock <= @span.to)
+    .map(sample => "{@x(sample.readings.clock)},{@y(@channel.read_from(sample))}")
+    .join(" ")
 }

@@ -1,9 +1,11 @@
+.ending { display: flex; align-items: center; gap: 0.5rem; width: fit-content; margin-top: 0.75rem; font-size: 0.8125rem }
+
 .traces {
   display: grid;
   grid-template-columns: 4.5rem minmax(0, 1fr) 3.125rem;
   gap: 0.375rem 0.25rem;
   align-items: center;
-  margin-top: 0.75rem;
+  margin-top: 0.5rem;
 }
 .label, .axis { margin: 0; color: var(--muted-foreground); font-size: 0.6875rem; line-height: 1.3 }
 .label { grid-column: 1; white-space: nowrap }
@@ -31,6 +33,8 @@ svg { width: 100%; border-radius: 3px; background: var(--panel); cursor: ew-resi
 polyline { fill: none; stroke-width: 1.6; stroke-linejoin: round }
 circle { fill: white }
 .boundary { stroke: #323e5e }
+.limit { stroke: var(--landed); stroke-width: 0.8 }
+text { fill: var(--landed); font-size: 10px; stroke: var(--panel); stroke-width: 3; paint-order: stroke }
 .cursor { stroke: white; opacity: 0.6 }
 .mistiming { fill: var(--lost); opacity: 0.35 }
 .rerun { stroke: white; stroke-width: 1; stroke-dasharray: 3 2.5; opacity: 0.7 }

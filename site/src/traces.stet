@@ -1,25 +1,39 @@
 // A booster's instrument traces, colored by the card that was in control.
 import ./colors
-import ./plot { Channel, Plot }
+import ./plot { Channel, Plot, Span }
 import ./replay
 import ./rules/cards { Card }
 import ./rules/diagnosis { Rerun }
 import ./rules/flight { Flight }
 import ./rules/instruments { Gauge }
+import ./rules/landing { Limit }
 
 // The clock needs no strip, since it's what they're all drawn against.
 const channels: List<Channel> =
   Gauge.all.filter(it => it != :clock).map(it => Channel.gauge(it)) + [Channel.throttle]
 
-pub view Traces(cards: [Card], flight: Flight, rerun: Rerun?) {
-  live ticks = max(flight.end(), rerun?.flight.end() else 1)
+// This is kept here, so that it lasts from one debrief to the next.
+var is_ending_only = false
 
+pub view Traces(cards: [Card], flight: Flight, rerun: Rerun?) {
+  live span = if @is_ending_only {
+    plot.ending_of(flight)
+  } else {
+    Span { from: 0, to: max(flight.end(), rerun?.flight.end() else 1) }
+  }
+
+  <label class="ending">
+    <input type="checkbox" role="switch" checked={edit @is_ending_only}/>
+    "Last {plot.ending_seconds} s"
+  </label>
   <div class="traces">
     <span class="label">"card"</span>
     <div class="bands">
       for stretch in flight.stretches() {
+        if stretch.to <= @span.from { continue }
+        share = @span.share(stretch.to) - @span.share(max(stretch.from, @span.from))
         <span
-          style.width="{100.0 * F64(stretch.to - stretch.from) / F64(@ticks)}%"
+          style.width="{100.0 * share}%"
           style.background-color={colors.of_phase(cards, stretch.phase)}
         >
           if stretch.phase < cards.size {
@@ -34,13 +48,20 @@ pub view Traces(cards: [Card], flight: Flight, rerun: Rerun?) {
       <p class="label">
         {channel.label()}<strong>{channel.show(channel.read_from(flight.at(replay.tick)))}</strong>
       </p>
-      <Strip cards={cards} flight={flight} rerun={rerun} channel={channel} ticks={@ticks}/>
+      <Strip cards={cards} flight={flight} rerun={rerun} channel={channel} span={@span}/>
     }
     <span class="label now">"at {Gauge.clock.show(min(replay.tick, flight.end()))}"</span>
     <p class="axis">
-      <span>"0 s"</span><span>"drag to replay"</span><span>{Gauge.clock.show(@ticks)}</span>
+      <span>
+        if @span.from == 0 { "0 s" } else { {Gauge.clock.show(@span.from)} }
+      </span>
+      <span>"drag to replay"</span>
+      <span>{Gauge.clock.show(@span.to)}</span>
     </p>
   </div>
+  if @is_ending_only {
+    <p class="legend">"A landing ends on or below all four green lines."</p>
+  }
   if rerun is not none {
     <p class="legend">
       "The red band runs between the real handover and the better one. Dashed lines are the flight with that change."
@@ -48,13 +69,17 @@ pub view Traces(cards: [Card], flight: Flight, rerun: Rerun?) {
   }
 }
 
-view Strip(cards: [Card], flight: Flight, rerun: Rerun?, channel: Channel, ticks: Int) {
+view Strip(cards: [Card], flight: Flight, rerun: Rerun?, channel: Channel, span: Span) {
   var is_dragging = false
-  live scale = Plot(channel, ticks, [flight, rerun?.flight else flight])
 
-  fn scrub(event: PointerEvent) {
-    replay.go_to((F64(ticks) * event.x / event.width).round().to_int_clamped(0, ticks))
+  // The rerun may still be high up at this flight's end, and would flatten its last meters.
+  live scale = if @is_ending_only {
+    Plot(channel, span, [flight], channel.limit())
+  } else {
+    Plot(channel, span, [flight, rerun?.flight else flight], none)
   }
+
+  fn scrub(event: PointerEvent) { replay.go_to(span.tick_at(event.x / event.width)) }
 
   <svg
     viewBox="0 0 {plot.width} {plot.height}"
@@ -91,14 +116,23 @@ view Strip(cards: [Card], flight: Flight, rerun: Rerun?, channel: Channel, ticks
     // A dot marks each handover, on the gauge that caused it.
     for position, card in cards key position {
       if channel == :gauge(card.until.gauge) and flight.handover(position) is some(tick) {
-        <circle cx={@scale.x(tick)} cy={@scale.y(flight.at(tick))} r="2.5"/>
+        <circle cx={@scale.x(tick)} cy={@scale.y(channel.read_from(flight.at(tick)))} r="2.5"/>
       }
     }
+    if @scale.limit is some(limit) { <LimitLine limit={limit} y={@scale.y(limit.most * 10)}/> }
     <Cursor scale={@scale} end={flight.end()}/>
   </svg>
   <p class="scale">
     <span>{channel.show(@scale.high)}</span><span>{channel.show(@scale.low)}</span>
   </p>
+}
+
+// The label goes on whichever side of the line has room for it.
+view LimitLine(limit: Limit, y: F64) {
+  <line class="limit" x1="0" x2={plot.width} y1={y} y2={y}/>
+  <text x="3" y={if y < plot.height / 2.0 { y + 10.0 } else { y - 3.0 }}>
+    {limit.gauge.show_whole(limit.most)}
+  </text>
 }
 
 // Only this view reads the replay's tick, so that the lines aren't rebuilt as it plays.

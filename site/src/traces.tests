@@ -70,6 +70,58 @@ test "dragging along a trace replays the flight, until the pointer is let go" {
   expect tab.texts(css(".traces strong"))[6..] == ["5,000.0 kg", "100%"]
 }
 
+fn open_ending(booster: Str) -> BrowserTab {
+  tab = open_at_the_end()
+  for control in [booster, "Last 5 s"] { tab.click(control) }
+
+  tab
+}
+
+test "Last 5 s shows the end of the flight, and dragging goes by it" {
+  tab = open_ending("Booster 1: In the sea")
+  expect text_of(tab, ".axis span") == "23.2 s | drag to replay | 28.2 s"
+  strip = role(:img, "Trace of drift")
+  tab.point_at(strip, 120.0, 10.0)
+  tab.pointer_down()
+  expect text_of(tab, ".clock") == "25.7 s"
+  tab.point_at(strip, 0.0, 10.0)
+  expect text_of(tab, ".clock") == "23.2 s"
+  tab.point_at(strip, -30.0, 10.0)
+  tab.pointer_up()
+  expect text_of(tab, ".clock") == "23.2 s"
+  expect text_of(tab, ".bands span") == "4"
+
+  tab.click("Last 5 s")
+  expect tab.texts(css(".axis span"))[0] == "0 s" and tab.count(css(".limit")) == 0
+  expect text_of(tab, ".bands span") == "1 | 2 | 3 | 4"
+}
+
+// The number in a label such as "1,204.5 m".
+fn number_in(label: Str) -> F64 {
+  label.replace(",", "").replace("°", "").cut(' ').0.to_float() else panic("{label} has no number")
+}
+
+test "the four limits are in view, where the scale puts them, whether or not they were met" {
+  tab = open_ending(each("Booster 1: In the sea", "Booster 20: Landed"))
+  expect text_of(tab, ".traces text") == "5 m/s | 25 m | 3 m/s | 5°"
+  for (label, limit) in [("distance", 25.0), ("fall speed", 5.0), ("drift", 3.0), ("tilt", 5.0)] {
+    (top, bottom) = scale_of(tab, label).cut_text(" | ")
+    expect number_in(top) >= limit and number_in(bottom else "") == 0.0
+    y = number_at(tab, "[aria-label='Trace of {label}'] .limit", "y1")
+    expect y.is_near(36.0 - 32.0 * limit / number_in(top), 0.06)
+  }
+}
+
+test "the last meters fill the strip, and the switch stays on for the next booster" {
+  tab = open_ending("Booster 1: In the sea")
+  descent = tab.attribute(css("[aria-label='Trace of altitude'] [stroke='#f58ad8']"), "points")
+  expect descent is some(points) and points.starts_with("0,4 ") and points.ends_with(" 240,36")
+  for button in ["Back to the fleet", "Booster 9: In the sea"] { tab.click(button) }
+
+  expect text_of(tab, ".axis span") == "15.2 s | drag to replay | 20.2 s"
+  expect scale_of(tab, "fuel") == "5,000.0 kg | 0.0 kg"
+}
+
 // Card 2 lasts a fifth of a second, and the cards run out just above the deck.
 const short_phases = "/#first_light~coast.0.upright.clock.at_least.1"
   + "~coast.0.upright.altitude.at_most.2800~lean.20.barge.altitude.at_most.660"
