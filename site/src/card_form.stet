@@ -4,8 +4,9 @@ import widgets/toasts
 import ./colors
 import ./desk
 import ./replay
-import ./rules/cards { Aim, Card, Comparison, Condition, Maneuver }
+import ./rules/cards { Aim, Card, Comparison, Condition }
 import ./rules/instruments { Gauge }
+import ./rules/setting { amount_label }
 
 pub view CardForm(card: Card, position: Size, on.edit: Card, on.slide: Int, on.remove) {
   live name = "Card {position + 1}"
@@ -66,13 +67,6 @@ pub view CardForm(card: Card, position: Size, on.edit: Card, on.slide: Int, on.r
       <span class="flying">"{@flying} flying"</span>
     }
   </div>
-}
-
-table amount_label(maneuver: Maneuver) -> Str? {
-  :coast   => none
-  :lean    => "angle"
-  :burn    => "throttle"
-  :descend => "speed"
 }
 
 view Until(name: Str, condition: Condition, on.edit: Condition) {
