@@ -38,7 +38,7 @@ h2 { margin: 0; font-size: 1rem }
 
 .mission {
   display: grid;
-  grid-template: "editor stage debrief" minmax(0, 1fr) / 22.5rem minmax(0, 1fr) 23rem;
+  grid-template: "editor stage debrief" minmax(0, 1fr) "editor map debrief" auto / 22.5rem minmax(0, 1fr) 23rem;
   margin: 0;
   padding: 0;
 }
@@ -50,12 +50,12 @@ h2 { margin: 0; font-size: 1rem }
 @media (width < 74rem) {
   .app { display: block; height: auto }
   .mission {
-    grid-template: "stage stage" clamp(20rem, 58svh, 40rem) "editor debrief" auto / minmax(0, 1fr) minmax(0, 1fr);
+    grid-template: "stage stage" clamp(20rem, 58svh, 40rem) "map map" auto "editor debrief" auto / minmax(0, 1fr) minmax(0, 1fr);
   }
 }
 
 /* On a phone, an open debrief comes straight below the sky, so that a tap on a splash shows it. */
 @media (width < 45rem) {
-  .mission { grid-template: "stage" clamp(20rem, 56svh, 32rem) "editor" "debrief" / minmax(0, 1fr) }
-  .mission:has(.verdict) { grid-template-areas: "stage" "debrief" "editor" }
+  .mission { grid-template: "stage" clamp(20rem, 56svh, 32rem) "map" "editor" "debrief" / minmax(0, 1fr) }
+  .mission:has(.verdict) { grid-template-areas: "stage" "debrief" "map" "editor" }
 }

@@ -3,6 +3,7 @@ import widgets/toasts
 import widgets/tooltips
 import ./debrief { Debrief }
 import ./editor { Editor }
+import ./fleet_map { FleetMap }
 import ./keys
 import ./stage { Stage }
 import ./top_bar { TopBar }
@@ -12,6 +13,7 @@ view Page() {
     <TopBar/>
     <tabs.Panel id="missions" class="mission">
       <Stage/>
+      <FleetMap/>
       <Editor/>
       <Debrief/>
     </tabs.Panel>

@@ -22,6 +22,8 @@ h3 { margin: 0; color: var(--tint); font-size: 0.9375rem; white-space: nowrap }
 select, input { height: 1.875rem; min-height: 0; padding-block: 0; font-size: inherit }
 select { padding-inline: 0.4rem 1.25rem; background-position: right 0.7em center, right 0.4em center; background-size: 0.3em 0.3em }
 input[type="range"] { height: 1.375rem }
+.explore { justify-self: start; height: 1.5rem; min-height: 0; margin: 0 0 -0.25rem -0.25rem; padding: 0 0.375rem; color: var(--tint); font-size: 0.75rem }
+.explore[aria-expanded="true"] { background: var(--tint); color: var(--night) }
 .comparison { width: 2.625rem }
 .threshold { width: 4.125rem; padding-inline: 0.4rem 0.125rem }
 .unit { width: 1.5rem }

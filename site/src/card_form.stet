@@ -8,7 +8,15 @@ import ./rules/cards { Aim, Card, Comparison, Condition }
 import ./rules/instruments { Gauge }
 import ./rules/setting { amount_label }
 
-pub view CardForm(card: Card, position: Size, on.edit: Card, on.slide: Int, on.remove) {
+pub view CardForm(
+  card: Card,
+  position: Size,
+  is_explored: Bool,
+  on.explore,
+  on.edit: Card,
+  on.slide: Int,
+  on.remove,
+) {
   live name = "Card {position + 1}"
   live flying = if desk.is_flown { replay.attempt.flying_on(position, replay.tick) } else { 0 }
   live mistiming = if desk.is_flown and replay.blame?.rerun.card == position {
@@ -61,6 +69,14 @@ pub view CardForm(card: Card, position: Size, on.edit: Card, on.slide: Int, on.r
       </div>
     }
     <Until name={@name} condition={card.until} on.edit={on.edit(Card { ..card, until: value })}/>
+    <button
+      class="explore ghost small"
+      aria-label="Explore card {position + 1}"
+      aria-expanded={is_explored}
+      on.click={on.explore()}
+    >
+      <Icon name={icons.grid_3x3}/>"Explore"
+    </button>
     if @mistiming is some(timing) {
       <span class="mistimed">"handed over too {timing.name}"</span>
     } else if @flying > 0 {

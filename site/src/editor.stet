@@ -4,6 +4,7 @@ import extra/sortable { Sortable }
 import ./card_form { CardForm }
 import ./colors
 import ./desk
+import ./explorer
 import ./rules/cards { Maneuver, touchdown }
 import ./rules/plan { most_cards }
 
@@ -24,6 +25,8 @@ pub view Editor() {
           <CardForm
             card={row.card}
             position={position}
+            is_explored={row.id == explorer.card_id}
+            on.explore={explorer.open(row.id)}
             on.edit={desk.set_card(row.id, value)}
             on.slide={desk.set_amount(row.id, value)}
             on.remove={desk.remove_card(row.id)}

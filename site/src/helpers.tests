@@ -41,6 +41,38 @@ pub fn open_mission(tab: BrowserTab, number: Int) {
   tab.click(css("[role=tab]:nth-child({number})"))
 }
 
+// Waits for the map's last row, and returns its summary.
+pub fn summary(tab: BrowserTab) -> Text {
+  test_tabs.wait(250ms)
+  text_of(tab, ".summary")
+}
+
+pub fn explore(tab: BrowserTab, card: Int) -> Text {
+  tab.click("Explore card {card}")
+  summary(tab)
+}
+
+// The map's rows, as in "21 from 1,200 m to 1,400 m".
+pub fn extent(tab: BrowserTab) -> Text {
+  values = tab.texts(css(".fates .value"))
+  "{values.size} from {values.first() else ""} to {values.last() else ""}"
+}
+
+// These give a row's value and its score, as in "1,300 m: 11/1,977".
+pub fn present_row(tab: BrowserTab) -> Text { row_with(tab, "[aria-current=true]") }
+
+pub fn best_row(tab: BrowserTab) -> Text { row_with(tab, ".best").replace(" (best)", "") }
+
+fn row_with(tab: BrowserTab, mark: Str) -> Text {
+  row = ".fates tr:has({mark})"
+  tab.texts(css("{row} .value, {row} .score")).join(": ")
+}
+
+pub fn score_at(tab: BrowserTab, value: Str) -> Text {
+  row = tab.texts(css(".fates .value")).find(value) else panic("no row has that value")
+  tab.texts(css(".fates .score"))[row].replace(" (best)", "")
+}
+
 // What the browser's storage holds for a mission.
 pub fn saved_progress(tab: BrowserTab, mission: Mission) -> Progress {
   text = tab.stored(:local, "logbook") else return Progress()

@@ -1,10 +1,12 @@
-// The debrief's phrases and sentences.
+// The phrases and sentences of the debrief and the map.
 import ./rules/diagnosis { Blame }
 import ./rules/fate { fate_of }
+import ./rules/findings { Summary }
 import ./rules/flight { Flight }
 import ./rules/incidents { Incident }
 import ./rules/instruments { Gauge }
 import ./rules/missions { fleet_size }
+import ./rules/survey { Survey }
 
 pub fn wind(speed: F64) -> Text {
   "{if speed < 0.0 { "←" } else { "→" }} {speed.abs().to_fixed(1)}"
@@ -61,5 +63,19 @@ pub fn advice(flight: Flight, incidents: [Incident]) -> Text {
     :too_fast => "It needs a full Burn to stop the fall, and then a slow Descend to the deck."
     :skidded => "Get over the deck sooner, and aim the last few meters against the drift."
     :tipped => "Give the last meter or two to a card that's aimed straight up."
+  }
+}
+
+pub fn summary(survey: Survey, what: Summary) -> Text {
+  (setting, card) = (survey.setting, survey.card())
+  match what {
+    :all_land_between(from, to) =>
+      "All twenty land at every value tried from {from.with_commas()} to {setting.show(card, to)}."
+    :all_land_at(value, score) => "The best is {setting.show(card, value)}: all twenty land, with {Gauge.fuel.show_whole(score.spare_fuel)} left on average."
+    :no_value_suits_all => {
+      advice = if setting == :threshold { " Try another gauge." } else { "" }
+      "Each lands at some value, but no value lands them all.{advice}"
+    }
+    :some_never_land(count) => "{count.with_noun("booster lands", "boosters land")} in no row."
   }
 }

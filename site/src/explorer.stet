@@ -1,0 +1,72 @@
+// The map that's open, if there is one. Its rows are derived from the plan in the editor, so they
+// can't fall behind it.
+import worker
+import ./desk
+import ./rules/cards { Card }
+import ./rules/findings { findings_of }
+import ./rules/missions { Mission }
+import ./rules/setting { Setting, Step }
+import ./rules/survey { Order, Outcome, Survey }
+
+// `id` is the card's, which stays with it when it's moved.
+data Topic { id: Int, setting: Setting, step: Step }
+
+var topic: Topic? = none
+var known: List<Outcome> = []
+pub var order = Order.number
+
+pub live card_id = @topic?.id
+
+pub live open_survey = if @topic is some(Topic { id, setting, step }) {
+  desk.plan.position(id).map(position => Survey {
+    mission: desk.mission,
+    cards: desk.plan.cards(),
+    position,
+    setting,
+    step,
+  })
+} else {
+  none
+}
+
+pub live rows = @open_survey?.rows(@known) else []
+pub live found = if @open_survey is some(it) { findings_of(it, @rows) } else { none }
+live next_blank = @open_survey?.next_blank(@rows)
+
+pub fn open(id: Int) {
+  if id != @card_id { begin(id, :threshold) }
+  Window.focus("map")
+}
+
+pub fn close() { @topic = none }
+
+pub fn set_setting(setting: Setting) { begin(@card_id else return, setting) }
+
+pub fn set_step(step: Step) {
+  if edit @topic is some(it) { it.step = step }
+}
+
+pub fn set_order(chosen: Order) { @order = chosen }
+
+fn begin(id: Int, setting: Setting) {
+  card = desk.plan.rows[desk.plan.position(id) else return].card
+  @topic = Topic { id, setting, step: setting.first_step(card) }
+}
+
+// An edit doesn't restart this, since that would end the worker at each move of a slider. The row
+// that was under way just fits no row of the new map, and is dropped.
+task fly_the_rows {
+  run while @next_blank is not none
+
+  while @next_blank is some(row) {
+    outcome = await fly_apart(desk.mission, row.cards)
+    @known = @rows.filter_map(it => it.outcome) + [outcome]
+  }
+}
+
+// If the worker's script can't be loaded, as when the network has gone, each row takes a frame.
+fn fly_apart(mission: Mission, take cards: List<Card>) -> Outcome {
+  if await worker.run(() => Outcome(mission, cards)) is some(outcome) { return outcome }
+  _ = await Window.next_frame()
+  Outcome(mission, cards)
+}
