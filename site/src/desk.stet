@@ -1,6 +1,7 @@
 // The plan that's being written. The replay keeps its own copy of the last one that was flown, so a
 // debrief can still be read while the cards are being changed.
 import extra/undo
+import ./explorer
 import ./logbook
 import ./replay
 import ./rules/cards { Card, Condition, Maneuver, fresh_card }
@@ -31,9 +32,10 @@ pub fn open(chosen: Mission) {
 }
 
 // Someone else's plan isn't saved over the person's own until they change it.
-pub fn try_out(chosen: Mission, take cards: Cards) { arrive_at(chosen, cards) }
+pub fn try_out(chosen: Mission, take cards: Cards) { arrive_at(chosen, Plan(cards)) }
 
-fn arrive_at(chosen: Mission, take on_trial: Cards?) {
+fn arrive_at(chosen: Mission, take on_trial: Plan?) {
+  explorer.close()
   load(chosen, on_trial)
   logbook.save_mission(chosen)
   fly()
@@ -41,24 +43,25 @@ fn arrive_at(chosen: Mission, take on_trial: Cards?) {
 }
 
 // Another tab's edit shows here too, or the next edit here would take it back. A shared plan that's
-// being tried out stays on top.
+// being tried out stays on top, with its cards' ids, and so with its map.
 task follow_other_tabs {
   restart on logbook.cards_for(@mission)
 
   if @current.origin == :shared {
-    load(@mission, @plan.cards())
+    load(@mission, @plan)
   } else if logbook.cards_for(@mission) != @plan.cards() {
+    explorer.close()
     load(@mission, none)
   }
 }
 
-fn load(chosen: Mission, take on_trial: Cards?) {
+fn load(chosen: Mission, take on_trial: Plan?) {
   @mission = chosen
   @current = Version { plan: Plan(logbook.cards_for(chosen)) }
   @history = saved_history(chosen)
-  if on_trial is some(cards) {
-    origin: Origin = if cards == logbook.cards_for(chosen) { :replaced } else { :shared }
-    @history.record(replace(edit @current, Version { plan: Plan(cards), origin }))
+  if on_trial is some(tried) {
+    origin: Origin = if tried.cards() == logbook.cards_for(chosen) { :replaced } else { :shared }
+    @history.record(replace(edit @current, Version { plan: tried, origin }))
   }
 
   @sliding = none
@@ -151,7 +154,9 @@ fn begin_edit() {
   @current.origin = :edited
 }
 
+// `edited_from` is none if the plan was replaced as a whole.
 fn finish_step(edited_from: Cards?) {
   @sliding = none
+  if edited_from is none { explorer.close() } else { explorer.follow_edit() }
   if @current.origin != :shared { logbook.save_cards(@mission, @plan.cards(), edited_from) }
 }

@@ -4,12 +4,13 @@ import worker
 import ./desk
 import ./rules/cards { Card }
 import ./rules/findings { findings_of }
+import ./rules/instruments { Gauge }
 import ./rules/missions { Mission }
 import ./rules/setting { Setting, Step }
 import ./rules/survey { Order, Outcome, Survey }
 
-// `id` is the card's, which stays with it when it's moved.
-data Topic { id: Int, setting: Setting, step: Step }
+// `id` is the card's, which stays with it when it's moved. `gauge` is the one that it last had.
+data Topic { id: Int, setting: Setting, step: Step, gauge: Gauge }
 
 var topic: Topic? = none
 var known: List<Outcome> = []
@@ -17,7 +18,7 @@ pub var order = Order.number
 
 pub live card_id = @topic?.id
 
-pub live open_survey = if @topic is some(Topic { id, setting, step }) {
+pub live open_survey = if @topic is some(Topic { id, setting, step, .. }) {
   desk.plan.position(id).map(position => Survey {
     mission: desk.mission,
     cards: desk.plan.cards(),
@@ -40,6 +41,14 @@ pub fn open(id: Int) {
 
 pub fn close() { @topic = none }
 
+// Once its card has gone the map is closed for good, since Undo or a new card can bring the id
+// back.
+pub fn follow_edit() {
+  Topic { id, setting, gauge, .. } = @topic else return
+  card = @open_survey?.card() else return close()
+  if setting == :threshold and card.until.gauge != gauge { begin(id, setting) }
+}
+
 pub fn set_setting(setting: Setting) { begin(@card_id else return, setting) }
 
 pub fn set_step(step: Step) {
@@ -50,7 +59,7 @@ pub fn set_order(chosen: Order) { @order = chosen }
 
 fn begin(id: Int, setting: Setting) {
   card = desk.plan.rows[desk.plan.position(id) else return].card
-  @topic = Topic { id, setting, step: setting.first_step(card) }
+  @topic = Topic { id, setting, step: setting.first_step(card), gauge: card.until.gauge }
 }
 
 // An edit doesn't restart this, since that would end the worker at each move of a slider. The row
