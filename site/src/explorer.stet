@@ -2,6 +2,7 @@
 // can't fall behind it.
 import worker
 import ./desk
+import ./replay
 import ./rules/cards { Card }
 import ./rules/findings { findings_of }
 import ./rules/instruments { Gauge }
@@ -56,6 +57,14 @@ pub fn set_step(step: Step) {
 }
 
 pub fn set_order(chosen: Order) { @order = chosen }
+
+// This is the only thing on the map that acts. A cell has a booster, and a whole row has none.
+pub fn choose(value: Int, booster: Int?) {
+  survey = @open_survey else return
+  desk.set_card(@card_id else return, survey.setting.with_value(survey.card(), value))
+  desk.fly()
+  replay.select(booster)
+}
 
 fn begin(id: Int, setting: Setting) {
   card = desk.plan.rows[desk.plan.position(id) else return].card

@@ -14,8 +14,8 @@ test "a threshold's map has its rows, fates, scores and best, at either step" {
   expect explore(tab, 1) == "8 boosters land in no row."
   expect extent(tab) == "21 from 1,200 m to 1,400 m"
   expect present_row(tab) == "1,300 m: 11/1,977" and best_row(tab) == "1,380 m: 12/2,038"
-  expect tab.texts(css("[aria-label='1,300 m, booster 1: In the sea']")) == ["≈"]
-  expect tab.texts(css("[aria-label='1,300 m, booster 7: Skidded']")) == ["»"]
+  expect tab.texts("1,300 m, booster 1: In the sea") == ["≈"]
+  expect tab.texts("1,300 m, booster 7: Skidded") == ["»"]
 
   tab.click("Step 100")
   expect summary(tab) == "The best is 2,200 m: all twenty land, with 1,969 kg left on average."

@@ -7,7 +7,10 @@
 .fates :global(th:first-child) { width: 6rem }
 .fates :global(th:last-child) { width: 4.75rem }
 
-.value, .score { display: block; padding-inline: 0.375rem; text-align: end }
+button { display: block; width: 100%; height: 1.125rem; min-height: 0 }
+button:hover { filter: brightness(1.3) }
+.fates :global(tbody tr:hover) { outline: 1px solid var(--input) }
+.value, .score { padding-inline: 0.375rem; text-align: end }
 .value[aria-current="true"] { color: white; font-weight: 700 }
 .value[aria-current="true"]::before { content: "▸ " / "" }
 .best { color: #ffd23f; font-weight: 700 }

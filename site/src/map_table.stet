@@ -56,28 +56,36 @@ pub view MapTable(survey: Survey) {
   <data_table.Table table={@table} label="Fates by value" cards={false} class="fates">
     view cell(entry, field) {
       if field.to_int() is some(number) {
-        <FateCell entry={entry} number={number}/>
+        fate = entry.fates.get(number - 1)
+        <button
+          class="plain fate"
+          data-fate={fate?.name}
+          aria-label="{entry.label}, booster {number}: {fate?.label else "not ready"}"
+          on.click={explorer.choose(entry.value, number)}
+        >
+          if fate is some(it) { {mark(it)} }
+        </button>
       } else if field == "label" {
-        <span class="value" aria-current={entry.is_present}>{entry.label}</span>
+        <button
+          class="plain value"
+          aria-label="Fly {entry.label}"
+          aria-current={entry.is_present}
+          on.click={explorer.choose(entry.value, none)}
+        >
+          {entry.label}
+        </button>
       } else {
-        <span class="score" class.best={entry.is_best}>
+        <button
+          class="plain score"
+          class.best={entry.is_best}
+          aria-label={if entry.score == "" { "{entry.label}: not ready" } else { none }}
+          on.click={explorer.choose(entry.value, none)}
+        >
           {entry.score} if entry.is_best { <span class="sr-only">" (best)"</span> }
-        </span>
+        </button>
       }
     }
   </data_table.Table>
-}
-
-view FateCell(entry: Entry, number: Int) {
-  fate = entry.fates.get(number - 1)
-
-  <span
-    class="fate"
-    data-fate={fate?.name}
-    aria-label="{entry.label}, booster {number}: {fate?.label else "not ready"}"
-  >
-    if fate is some(it) { {mark(it)} }
-  </span>
 }
 
 pub view Key() {

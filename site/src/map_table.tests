@@ -1,0 +1,121 @@
+import test_tabs { BrowserTab, css }
+import ./helpers {
+  best_row, enter, explore, extent, fly_to_the_end, open_mission, open_page, present_row, score_at,
+  summary, text_of,
+}
+
+with test_tabs
+
+fn my_best(tab: BrowserTab) -> Text { text_of(tab, ".facts").cut_text("Your best is ").1 else "" }
+
+test "choosing a row is an ordinary edit that's flown, and the map centers on it" {
+  set_time_limit(120s)
+  tab = open_page()
+  for button in ["Explore card 1", "Step 100", "Fly 2,200 m", "Skip to the end"] {
+    tab.click(button)
+  }
+
+  expect tab.value("Card 1 threshold") == "2200"
+  expect my_best(tab) == "20 landed, with 1,969 kg left on average."
+  expect summary(tab) == "All twenty land at every value tried from 2,200 to 3,200 m."
+  expect extent(tab) == "21 from 1,200 m to 3,200 m" and best_row(tab) == "2,400 m: 20/2,002"
+  tab.click("Undo")
+  expect tab.value("Card 1 threshold") == "1300" and extent(tab) == "21 from 300 m to 2,300 m"
+  tab.reload()
+  expect tab.is_disabled("Undo")
+}
+
+test "the map is of a plan that hasn't been flown, and choosing a cell opens its debrief" {
+  set_time_limit(120s)
+  tab = open_page()
+  open_mission(tab, 3)
+  _ = explore(tab, 1)
+  tab.type("Order of the boosters", "by fuel")
+  tab.type("Card 1 gauge", "braking room")
+  _ = summary(tab)
+  expect extent(tab) == "21 from -50 m to 150 m" and present_row(tab) == "50 m: 0/0"
+  expect score_at(tab, "0 m") == "18/494" and best_row(tab) == "10 m: 20/184"
+  tab.click("0 m, booster 4: Too fast")
+  expect tab.value("Card 1 threshold") == "0"
+  expect text_of(tab, ".debrief h2") == "Booster 4: Too fast" and tab.is_visible("Pause")
+}
+
+const storm = "/#night_storm~lean.25.barge.braking_room.at_most.0"
+  + "~burn.100.barge.fall_speed.at_most.10~descend.4.against_drift.altitude.at_most.0"
+
+test "a shared plan stays someone else's until a new value is chosen" {
+  set_time_limit(120s)
+  tab = open_page(storm)
+  expect explore(tab, 2) == "All twenty land at every value tried from 0 to 14 m/s."
+  expect extent(tab) == "21 from 0 m/s to 20 m/s"
+  for button in ["Fly 10 m/s", "Skip to the end"] { tab.click(button) }
+
+  expect tab.is_visible("All twenty landed, with 931 kg left on average!") and my_best(tab) == ""
+  for button in [css(".fates .best"), "Skip to the end"] { tab.click(button) }
+
+  expect tab.value("Card 2 threshold") == "14"
+  expect my_best(tab) == "20 landed, with 985 kg left on average."
+}
+
+test "each setting's row flies to the fates and the score that it showed" {
+  set_time_limit(120s)
+  tab = open_page()
+  (setting, value) =
+    each(("threshold", "19 m/s"), ("throttle", "98%"), ("aim", "against the drift"))
+  tab.click("Explore card 3")
+  tab.type("Setting", setting)
+  _ = summary(tab)
+  score = score_at(tab, value)
+  row = ".fates tr:has([aria-label='Fly {value}'])"
+  shown = List.filled_by(20, i => tab.name_of(css("{row} td:nth-child({i + 2}) button")))
+  for button in ["Fly {value}", "Skip to the end"] { tab.click(button) }
+
+  flown = tab.texts(css(".roster .result"))
+  expect shown == List.filled_by(20, i => "{value}, booster {i + 1}: {flown[i]}")
+  (landed, fuel) = score.cut('/')
+  expect text_of(tab, ".scoreboard strong") == landed
+  expect my_best(tab) == "{landed} landed, with {fuel else ""} kg left on average."
+}
+
+test "two choices of a throttle are two steps of Undo, and the present value is none" {
+  tab = open_page()
+  tab.click("Explore card 3")
+  tab.type("Setting", "throttle")
+  for button in ["Fly 95%", "Fly 90%", "Fly 90%", "Undo"] { tab.click(button) }
+
+  expect tab.value("Card 3 throttle") == "95"
+}
+
+// All that looking has to leave alone: the plan, Undo and Redo, the replay, and what's saved.
+fn state_of(tab: BrowserTab) -> Text {
+  fields =
+    ["Card 1 threshold", "Card 2 throttle", "Card 2 aim", "Flight time"].map(it => tab.value(it))
+  history = ["Undo", "Redo"].map(button => "{tab.is_enabled(button)}")
+  shown = text_of(tab, ".scoreboard, .debrief h2, .fly, [role=tab] small")
+  "{fields.join(" ")} {history.join(" ")} {shown} {tab.stored(:local, "logbook") else ""}"
+}
+
+test "looking changes nothing, in one's own plan or a shared one" {
+  set_time_limit(120s)
+  tab = open_page(storm)
+  is_own = each(false, true)
+  if is_own {
+    enter(tab, "Card 1 threshold", "5")
+    tab.click("Undo")
+  }
+
+  tab.type("Flight time", "100")
+  tab.press_in("Selected booster in the sky", "right")
+  before = state_of(tab)
+  _ = explore(tab, 2)
+  for setting in ["throttle", "aim", "threshold"] { tab.type("Setting", setting) }
+
+  tab.type("Order of the boosters", "by swell")
+  for button in ["Step 10", "Explore card 1"] { tab.click(button) }
+
+  _ = summary(tab)
+  tab.hover("Fly 10 m")
+  tab.click("Close the map")
+  expect state_of(tab) == before
+  expect fly_to_the_end(tab) == "20" and (my_best(tab) != "") == is_own
+}
