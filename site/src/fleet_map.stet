@@ -15,7 +15,7 @@ pub view FleetMap() {
     <header>
       <h2 style.color={colors.of_maneuver(maneuver)}>"{survey.position + 1}. {maneuver.label}"</h2>
       <Choices survey={survey}/>
-      <button class="icon ghost small" aria-label="Close the map" on.click={explorer.close()}>
+      <button class="icon ghost small" aria-label="Close the map" on.click={close(survey)}>
         <Icon name={icons.x}/>
       </button>
     </header>
@@ -26,9 +26,15 @@ pub view FleetMap() {
         "Working it out…"
       }
     </p>
-    <MapTable survey={survey}/>
+    <MapTable key={explorer.card_id} survey={survey}/>
     <Key/>
   </section>
+}
+
+// The focus goes back to the button that opened the map.
+fn close(survey: Survey) {
+  explorer.close()
+  Window.focus_match(".explore", survey.position)
 }
 
 view Choices(survey: Survey) {

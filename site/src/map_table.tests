@@ -119,3 +119,75 @@ test "looking changes nothing, in one's own plan or a shared one" {
   expect state_of(tab) == before
   expect fly_to_the_end(tab) == "20" and (my_best(tab) != "") == is_own
 }
+
+test "the map can be opened, walked, chosen from and closed by keyboard" {
+  set_time_limit(120s)
+  tab = open_page()
+  tab.press_in("Explore card 1", "enter")
+  _ = summary(tab)
+
+  // The setting, three steps, the order and Close come first, and the map is one stop.
+  for _ in 0..7 { tab.press("tab") }
+
+  expect tab.is_focused("Fly 1,300 m") and tab.count(css(".fates [tabindex='0']")) == 1
+  for key in ["left", "right", "right", "up", "down", "down"] { tab.press(key) }
+
+  expect tab.is_focused("1,310 m, booster 2: Landed") and tab.is_disabled("Undo")
+  tab.press("enter")
+  expect tab.value("Card 1 threshold") == "1310"
+  expect text_of(tab, ".debrief h2") == "Booster 2: Landed"
+  expect tab.is_focused("1,310 m, booster 2: Landed")
+  for key in ["home", "pageup", "up", "space"] { tab.press(key) }
+
+  expect tab.value("Card 1 threshold") == "1210" and tab.is_focused("Fly 1,210 m")
+  expect text_of(tab, ".debrief h2") == "First light"
+  for key in ["e", "shift+tab", "enter"] { tab.press(key) }
+
+  expect tab.is_visible("Play") and text_of(tab, ".map h2") == ""
+  expect tab.is_focused("Explore card 1")
+}
+
+test "the keys go on working when Undo takes away the row that has the focus" {
+  tab = open_page()
+  enter(tab, "Card 1 threshold", "2400")
+  tab.click("Explore card 1")
+  tab.press_in("Fly 2,400 m", "ctrl+z")
+  tab.press("down")
+  expect tab.is_focused("Fly 1,310 m")
+}
+
+test "on a phone, the whole map comes into view, and a tap on a cell shows its debrief" {
+  set_time_limit(120s)
+  tab = test_tabs.open_blank_tab()
+  tab.set_frame_rate(5)
+  tab.add_touch_screen()
+  tab.resize(each(340, 390), 800)
+  tab.visit("/")
+  tab.tap("Explore card 1")
+  test_tabs.wait(1s)
+  map = tab.bounding_box(css(".map"))
+  expect map.y > -1.0 and map.y + map.height < 801.0
+  for part in ["html", ".fates"] { expect not tab.overflows_horizontally(css(part)) }
+
+  tab.tap("1,300 m, booster 7: Skidded")
+  test_tabs.wait(1s)
+  expect text_of(tab, ".debrief h2") == "Booster 7: Skidded"
+  expect 0.0 <= tab.bounding_box(css(".debrief h2")).y < 790.0
+  expect text_of(tab, ".map h2") == "1. Coast"
+}
+
+test "in a low window the sky keeps its room, and the rows are centered on the present one" {
+  set_time_limit(120s)
+  tab = open_page()
+  tab.resize(1200, 650)
+  for button in ["Explore card 1", "Fly 1,330 m"] {
+    tab.click(button)
+    _ = summary(tab)
+    (box, row) =
+      (tab.bounding_box(css(".fates")), tab.bounding_box(css(".fates [aria-current=true]")))
+    expect (row.y + row.height / 2.0).is_near(box.y + box.height / 2.0, 12.0)
+  }
+
+  sky = tab.bounding_box(css("canvas"))
+  expect sky.height > 200.0 and not sky.overlaps(tab.bounding_box(css(".map")))
+}
