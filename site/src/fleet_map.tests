@@ -101,3 +101,10 @@ test "rows are blank until they're ready, and the best and the summary wait for 
   expect best_row(tab) == "" and text_of(tab, ".summary") == "Working it out…"
   expect summary(tab) == "8 boosters land in no row." and tab.is_visible("Pause")
 }
+
+test "How to play explains the map, with its key" {
+  tab = open_page()
+  tab.click("How to play")
+  expect text_of(tab, ".about-map p").contains("Choose a row to set that value and fly it")
+  expect tab.texts(css(".about-map .fate")) == ["✓", "≈", "○", "▼", "»", "/"]
+}

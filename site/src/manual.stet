@@ -4,6 +4,8 @@ import widgets/dialog
 import widgets/shortcuts
 import ./colors
 import ./keys
+import ./map_table { Key }
+import ./plot
 import ./rules/autopilot { most_descend_throttle, most_powered_tilt }
 import ./rules/cards { Maneuver }
 import ./rules/engine { least_throttle }
@@ -65,6 +67,27 @@ pub view Manual(on.close) {
         for gauge in Gauge.all {
           <p><strong>"{gauge.label}. "</strong>{about_gauge(gauge)}</p>
         }
+      </section>
+      <section class="about-map">
+        <h3>"The map"</h3>
+        <p>
+          <strong>"Explore "</strong>
+          "on a card shows how all twenty would fare if just one of its settings were changed. Each row is a value, with how many land and their average fuel left, and each column is a booster."
+        </p>
+        <Key/>
+        <p>
+          "Choose a row to set that value and fly it, or a cell to open that booster's debrief as well. Just looking changes nothing, and the map follows your edits."
+        </p>
+        <p>
+          "A longer step looks further. Order the boosters by wind, fuel or swell to see what the lost ones share. The arrow keys move about the map, and Enter chooses."
+        </p>
+      </section>
+      <section>
+        <h3>"The traces"</h3>
+        <p>
+          "In a debrief, " <strong>"Last {plot.ending_seconds} s"</strong>
+          " rescales the traces to the end of that flight, and draws the four landing limits."
+        </p>
       </section>
       <section class="wide-only">
         <h3>"The keys"</h3>
