@@ -7,7 +7,7 @@
 .fates :global(th:first-child) { width: 6.25rem }
 .fates :global(th:last-child) { width: 4.75rem }
 
-button { display: block; width: 100%; height: 1.125rem; min-height: 0; scroll-margin-top: 1.5rem }
+button { display: block; width: 100%; height: 1.125rem; min-height: 0; scroll-margin-top: 1.5rem; transition: none }
 button:focus-visible { position: relative; z-index: 1; outline: 2px solid #ffd23f; outline-offset: -1px; box-shadow: inset 0 0 0 2px var(--night) }
 button:hover { filter: brightness(1.3) }
 .fates :global(tbody tr:hover) { outline: 1px solid var(--input); outline-offset: -1px }
