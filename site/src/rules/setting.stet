@@ -41,6 +41,11 @@ pub fn Setting.value_in(self, card: Card) -> Int {
 }
 
 pub fn Setting.allows(self, card: Card, value: Int) -> Bool {
+  // A map leaves out no value that a card could have.
+  claim every other: Card {
+    if is_only_change(card, other, self, value) { result }
+  }
+
   match self {
     :threshold => card.until.gauge.least <= value <= card.until.gauge.most
     :amount => card.maneuver.least <= value <= card.maneuver.most
