@@ -191,3 +191,10 @@ test "in a low window the sky keeps its room, and the rows are centered on the p
   sky = tab.bounding_box(css("canvas"))
   expect sky.height > 200.0 and not sky.overlaps(tab.bounding_box(css(".map")))
 }
+
+test "a double click chooses its row, and not the one that then moves under the pointer" {
+  tab = open_page()
+  tab.click("Explore card 1")
+  tab.double_click("Fly 1,350 m")
+  expect tab.value("Card 1 threshold") == "1350"
+}
