@@ -91,6 +91,17 @@ pub fn descend(speed: Int, aim: Aim, until: Condition) -> Card {
   Card { maneuver: :descend, amount: speed, aim, until }
 }
 
+pub fn with_condition(cards: [Card], card: Size, until: Condition) -> List<Card> {
+  claim result.size == cards.size
+  claim every i, was in cards {
+    result[i] == if i == card { Card { ..was, until } } else { was }
+  }
+
+  var changed: List<Card> = cards
+  changed[card].until = until
+  changed
+}
+
 // The condition that a person gets when they pick this gauge. Only the clock counts up.
 pub fn fresh_condition(gauge: Gauge) -> Condition {
   if gauge == :clock { at_least(gauge, gauge.usual) } else { at_most(gauge, gauge.usual) }

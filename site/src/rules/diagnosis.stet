@@ -1,7 +1,7 @@
 // Finds the handover that lost a booster. It doesn't guess from the wreck. It flies the same
 // descent again, with one card's threshold moved at a time, and sees which change lands it.
 import ./attempt { Attempt, Booster }
-import ./cards { Card, Condition }
+import ./cards { Card, Condition, with_condition }
 import ./flight { Flight, fly, last_tick }
 import ./landing { Limit }
 import ./physics { Descent }
@@ -163,17 +163,6 @@ table step_after(moved: Int) -> Int {
   100..=299 => 25
   300..=999 => 100
   else      => 500
-}
-
-fn with_condition(cards: [Card], card: Size, until: Condition) -> List<Card> {
-  claim result.size == cards.size
-  claim every i, was in cards {
-    result[i] == if i == card { Card { ..was, until } } else { was }
-  }
-
-  var changed: List<Card> = cards
-  changed[card].until = until
-  changed
 }
 
 // How far a touchdown was outside the limits, which is 0 for a landing. The logarithm stops a
