@@ -6,6 +6,7 @@ import ./logbook
 import ./replay
 import ./rules/cards { Card, Condition, Maneuver, fresh_card }
 import ./rules/missions { Mission }
+import ./rules/offer { offer_at }
 import ./rules/plan { Cards, Plan }
 
 // How a plan took over from the one before it. Undo and Redo set a plan aside only where that did.
@@ -23,6 +24,13 @@ var sliding: Int? = none
 
 pub live plan = @current.plan
 pub live is_flown = @plan.cards() == replay.attempt.cards
+
+// What "Hand over here" would do. It's none while the replay is playing.
+pub live offered = if replay.selected is some(number) and not replay.is_playing {
+  offer_at(@plan.cards(), replay.attempt, number, replay.tick)
+} else {
+  none
+}
 
 // Otherwise a debrief could offer its change to another mission's plan.
 tested claim @mission == replay.attempt.mission
@@ -78,15 +86,33 @@ fn saved_history(chosen: Mission) -> undo.History<Version> {
 }
 
 pub fn fly() {
-  @sliding = none
-  replay.start(@mission, @plan.cards(), @current.origin != :shared)
+  start_replay()
   Window.scroll_into_view("stage")
 }
 
+fn start_replay() {
+  @sliding = none
+  replay.start(@mission, @plan.cards(), @current.origin != :shared)
+}
+
 pub fn fly_with(position: Size, until: Condition) {
+  set_condition(position, until)
+  fly()
+}
+
+// This doesn't scroll to the sky, since the person is still at work on the traces.
+pub fn hand_over_here() {
+  some(:ready(handover)) = @offered else return
+  booster = replay.selected
+  set_condition(handover.card, handover.until)
+  start_replay()
+  replay.select(booster)
+  replay.go_to(handover.tick)
+}
+
+fn set_condition(position: Size, until: Condition) {
   row = @plan.rows[position]
   set_card(row.id, Card { ..row.card, until })
-  fly()
 }
 
 pub fn fly_best() {

@@ -36,6 +36,10 @@ pub fn open_at_the_end() -> BrowserTab {
   tab
 }
 
+pub fn my_best(tab: BrowserTab) -> Text {
+  text_of(tab, ".facts").cut_text("Your best is ").1 else ""
+}
+
 // Missions are numbered from 1.
 pub fn open_mission(tab: BrowserTab, number: Int) {
   tab.click(css("[role=tab]:nth-child({number})"))

@@ -1,12 +1,10 @@
 import test_tabs { BrowserTab, css }
 import ./helpers {
-  best_row, enter, explore, extent, fly_to_the_end, open_mission, open_page, present_row, score_at,
-  summary, text_of,
+  best_row, enter, explore, extent, fly_to_the_end, my_best, open_mission, open_page, present_row,
+  score_at, summary, text_of,
 }
 
 with test_tabs
-
-fn my_best(tab: BrowserTab) -> Text { text_of(tab, ".facts").cut_text("Your best is ").1 else "" }
 
 test "choosing a row is an ordinary edit that's flown, and the map centers on it" {
   set_time_limit(120s)

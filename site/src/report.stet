@@ -1,5 +1,6 @@
 // The debrief of one booster.
 import icons { Icon }
+import ./hand_over { HandOver }
 import ./replay
 import ./rules/attempt { Booster }
 import ./rules/fate { fate_of }
@@ -38,6 +39,7 @@ pub view Report(booster: Booster) {
   </p>
   <Limits touchdown={booster.flight.touchdown()}/>
   <Verdict flight={booster.flight} blame={replay.blame}/>
+  <HandOver/>
   <Traces cards={replay.attempt.cards} flight={booster.flight} rerun={replay.blame?.rerun}/>
 }
 

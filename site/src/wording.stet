@@ -6,6 +6,7 @@ import ./rules/flight { Flight }
 import ./rules/incidents { Incident }
 import ./rules/instruments { Gauge }
 import ./rules/missions { fleet_size }
+import ./rules/offer { Offer }
 import ./rules/survey { Survey }
 
 pub fn wind(speed: F64) -> Text {
@@ -63,6 +64,19 @@ pub fn advice(flight: Flight, incidents: [Incident]) -> Text {
     :too_fast => "It needs a full Burn to stop the fall, and then a slow Descend to the deck."
     :skidded => "Get over the deck sooner, and aim the last few meters against the drift."
     :tipped => "Give the last meter or two to a card that's aimed straight up."
+  }
+}
+
+// The line beside "Hand over here".
+pub fn hand_over(offered: Offer?) -> Text {
+  what = offered else return "The replay is playing. Pause it, or drag along a trace."
+  match what {
+    :ready(it) => "Card {it.card + 1} will hand over at {Gauge.clock.show(it.tick)}, with {it.until.describe()}."
+    :not_flown => "The plan in the editor isn't the one that was flown. Fly it first."
+    :down => "This booster is down. Go to an earlier moment."
+    :out_of_cards => "This booster's cards have run out. Go to an earlier moment."
+    :out_of_range(card, gauge) => "Card {card + 1}'s threshold would be outside its range, {gauge.least} to {gauge.show_whole(gauge.most)}."
+    :sooner(it) => "Card {it.card + 1} would hand over sooner, at {Gauge.clock.show(it.tick)}, with {it.until.describe()}."
   }
 }
 

@@ -1,0 +1,150 @@
+import test_tabs { BrowserTab, css }
+import ./helpers { my_best, open_page, present_row, text_of }
+
+with test_tabs
+
+const button = "Hand over here"
+
+fn open_booster(tab: BrowserTab, number: Int) {
+  tab.click("Skip to the end")
+  tab.click(css("[aria-label^='Booster {number}:']"))
+}
+
+// Goes to a tick, and returns the line.
+fn line_at(tab: BrowserTab, tick: Int) -> Text {
+  tab.type("Flight time", "{tick}")
+  line(tab)
+}
+
+// The button is enabled just when the line says what it will do.
+fn line(tab: BrowserTab) -> Text {
+  text = text_of(tab, ".hand-over p")
+  expect tab.is_disabled(button) == not text.contains(" will hand over ")
+  text
+}
+
+fn readouts(tab: BrowserTab) -> List<Text> { tab.texts(css(".traces strong")) }
+
+fn thresholds(tab: BrowserTab) -> Text {
+  List.filled_by(tab.count(css(".phase")), i => tab.value("Card {i + 1} threshold")).join(" ")
+}
+
+fn best_at_the_end(tab: BrowserTab) -> Text {
+  for control in ["Skip to the end", "Back to the fleet"] { tab.click(control) }
+
+  my_best(tab)
+}
+
+test "it sets the threshold, flies the plan and comes back to the same booster and moment" {
+  set_time_limit(120s)
+  tab = open_page()
+  open_booster(tab, 1)
+  expect line_at(tab, 50) == "Card 1 will hand over at 5.0 s, with altitude ≤ 2,157 m."
+  expect readouts(tab)[0] == "2,156.5 m"
+
+  tab.click(button)
+  test_tabs.wait(1s)
+  expect thresholds(tab) == "2157 660 15 0"
+  expect tab.is_visible("Play") and text_of(tab, ".clock") == "5.0 s"
+  expect text_of(tab, ".debrief h2") == "Booster 1: Landed"
+  expect line(tab) == "Card 2 will hand over at 5.0 s, with altitude ≤ 2,157 m."
+  expect line_at(tab, 49).starts_with("Card 1 will ")
+  expect best_at_the_end(tab) == "20 landed, with 1,989 kg left on average."
+
+  tab.click("Undo")
+  expect thresholds(tab) == "1300 660 15 0" and tab.is_disabled("Undo")
+  open_booster(tab, 1)
+  expect line_at(tab, 50) == "The plan in the editor isn't the one that was flown. Fly it first."
+}
+
+test "it goes by the selected booster, even one that landed, and an open map follows it" {
+  set_time_limit(120s)
+  tab = open_page()
+  tab.click("Skip to the end")
+  _ = helpers.explore(tab, 1)
+  tab.click("Booster 4: Landed")
+  expect line_at(tab, 50) == "Card 1 will hand over at 5.0 s, with altitude ≤ 2,181 m."
+  for _ in 0..3 { tab.click("Previous booster") }
+
+  expect line(tab) == "Card 1 will hand over at 5.0 s, with altitude ≤ 2,157 m."
+  tab.click(button)
+  _ = helpers.summary(tab)
+  expect helpers.extent(tab) == "21 from 2,057 m to 2,257 m"
+  expect present_row(tab) == "2,157 m: 20/1,989"
+}
+
+test "at the tick of a handover it's for the new card, which is then passed over" {
+  tab = open_page()
+  open_booster(tab, 1)
+  expect line_at(tab, 100) == "Card 1 will hand over at 10.0 s, with altitude ≤ 1,310 m."
+  expect line_at(tab, 101) == "Card 2 will hand over at 10.1 s, with altitude ≤ 1,293 m."
+  tab.click(button)
+  expect thresholds(tab) == "1300 1293 15 0"
+  expect text_of(tab, ".bands b").starts_with("1 | 3 | ")
+  expect line(tab).starts_with("Card 3 will hand over at 10.1 s, ")
+  expect line_at(tab, 100).starts_with("Card 1 will ")
+  tab.click("Skip to the end")
+  expect text_of(tab, ".scoreboard strong") == "0"
+}
+
+test "at least rounds down, and the edit makes a shared plan one's own" {
+  set_time_limit(120s)
+  tab = open_page(
+    "/#long_way~burn.100.barge.drift.at_least.300~lean.20.barge.braking_room.at_most.20"
+      + "~burn.100.barge.fall_speed.at_most.15~descend.4.barge.altitude.at_most.0"
+  )
+
+  open_booster(tab, 1)
+  expect line_at(tab, 90) == "Card 1 will hand over at 9.0 s, with drift ≥ 86 m/s."
+  expect readouts(tab)[4] == "86.0 m/s"
+  expect line_at(tab, 100) == "Card 1 will hand over at 10.0 s, with drift ≥ 91 m/s."
+  expect readouts(tab)[4] == "91.3 m/s"
+  expect helpers.saved_progress(tab, :long_way).best is none
+  tab.click(button)
+  expect best_at_the_end(tab) == "20 landed, with 1,539 kg left on average."
+}
+
+test "at most rounds a negative reading up, toward zero" {
+  tab = open_page(
+    "/#fumes~lean.15.barge.braking_room.at_most.-100~burn.100.barge.fall_speed.at_most.20"
+      + "~descend.3.barge.altitude.at_most.0"
+  )
+
+  open_booster(tab, 4)
+  expect line_at(tab, 157) == "Card 1 will hand over at 15.7 s, with braking room ≤ -13 m."
+  expect readouts(tab)[2] == "-13.8 m"
+  tab.click(button)
+  expect text_of(tab, ".debrief h2") == "Booster 4: Too fast"
+  expect best_at_the_end(tab) == "5 landed, with 606 kg left on average."
+}
+
+test "it's disabled once the booster is down or out of cards, and while the replay plays" {
+  tab = open_page("/#first_light~coast.0.upright.altitude.at_most.1300")
+  open_booster(tab, 1)
+  expect line_at(tab, 177) == "This booster is down. Go to an earlier moment."
+  for tick in [176, 101] {
+    expect line_at(tab, tick) == "This booster's cards have run out. Go to an earlier moment."
+  }
+
+  expect line_at(tab, 50) == "Card 1 will hand over at 5.0 s, with altitude ≤ 2,157 m."
+  tab.click("Play")
+  expect line(tab) == "The replay is playing. Pause it, or drag along a trace."
+}
+
+test "it's disabled where the card would hand over sooner, or the threshold is out of range" {
+  tab = open_page("/#first_light~burn.100.upright.fall_speed.at_least.300")
+  open_booster(tab, 1)
+  expect line_at(tab, 50).starts_with("Card 1 would hand over sooner, at 0.0 s, with fall speed ≥ ")
+  expect line_at(tab, 150) == "Card 1's threshold would be outside its range, -100 to 300 m/s."
+}
+
+test "it changes the right card after the cards have been rearranged" {
+  tab = open_page()
+  for control in ["Remove card 1", "Fly the new plan"] { tab.click(control) }
+
+  open_booster(tab, 1)
+  expect line_at(tab, 0).starts_with("Card 1 will hand over at 0.0 s, with altitude ≤ 3,00")
+  tab.click(button)
+  expect helpers.headings(tab) == "1. Lean | 2. Burn | 3. Descend"
+  expect thresholds(tab).starts_with("300") and thresholds(tab).ends_with(" 15 0")
+}
