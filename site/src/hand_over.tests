@@ -1,4 +1,4 @@
-import test_tabs { BrowserTab, css }
+import test_tabs { BrowserTab, css, role }
 import ./helpers { my_best, open_page, present_row, text_of }
 
 with test_tabs
@@ -147,4 +147,94 @@ test "it changes the right card after the cards have been rearranged" {
   tab.click(button)
   expect helpers.headings(tab) == "1. Lean | 2. Burn | 3. Descend"
   expect thresholds(tab).starts_with("300") and thresholds(tab).ends_with(" 15 0")
+}
+
+// Booster 2 lands either way, so the verdict keeps its height and the button stays where it was.
+test "a double click or a held Enter doesn't go on to change the next card" {
+  tab = open_page()
+  open_booster(tab, 2)
+  expect line_at(tab, 90).starts_with("Card 1 will ")
+  if each(false, true) {
+    tab.double_click(button)
+  } else {
+    tab.focus(button)
+    tab.key_down("enter")
+    tab.key_repeat("enter")
+    tab.key_up("enter")
+  }
+
+  expect line(tab).starts_with("Card 2 will hand over at 9.0 s")
+  expect thresholds(tab).ends_with(" 660 15 0")
+  tab.click("Undo")
+  expect thresholds(tab) == "1300 660 15 0"
+}
+
+test "it works by keyboard, and so do the keys once it has disabled itself" {
+  tab = open_page("/#first_light~coast.0.upright.altitude.at_most.1300")
+  open_booster(tab, 1)
+  _ = line_at(tab, 49)
+  tab.press_in("Flight time", "right")
+  tab.press_in("Last 5 s", "shift+tab")
+  expect tab.is_focused(button)
+  tab.press(each("enter", "space"))
+  expect thresholds(tab) == "2157" and line(tab).contains("cards have run out")
+  tab.press("ctrl+z")
+  expect thresholds(tab) == "1300"
+  tab.press("tab")
+  expect tab.is_focused("Last 5 s")
+}
+
+test "with Last 5 s on, it's for the moment that was dragged to, and the switch stays on" {
+  tab = open_page("/#first_light~coast.0.upright.altitude.at_most.0")
+  open_booster(tab, 1)
+  tab.click("Last 5 s")
+  tab.point_at(role(:img, "Trace of altitude"), 120.0, 10.0)
+  tab.pointer_down()
+  tab.pointer_up()
+  expect line(tab).starts_with("Card 1 will hand over at 15.2 s, ")
+  tab.click(button)
+  expect tab.is_checked("Last 5 s") and text_of(tab, ".now") == "at 15.2 s"
+  expect line(tab).contains("cards have run out") and line_at(tab, 151).starts_with("Card 1 will ")
+}
+
+test "on a phone, a tap leaves the button in view, and doesn't scroll back to the sky" {
+  set_time_limit(120s)
+  tab = test_tabs.open_blank_tab()
+  tab.set_frame_rate(5)
+  tab.add_touch_screen()
+  tab.resize(340, 560)
+  tab.visit("/")
+  open_booster(tab, 1)
+  _ = line_at(tab, 50)
+  tab.tap("Last 5 s")
+  tab.tap(button)
+  test_tabs.wait(1s)
+  expect thresholds(tab) == "2157 660 15 0" and text_of(tab, ".now") == "at 5.0 s"
+  expect 0.0 <= tab.bounding_box(button).y < 530.0 and tab.bounding_box(css("canvas")).y < -50.0
+  expect not tab.overflows_horizontally(css("html"))
+}
+
+test "the traces stay still, whatever the line says" {
+  set_time_limit(120s)
+  tab = open_page(
+    "/#first_light~coast.0.upright.clock.at_least.1~burn.100.upright.fall_speed.at_least.300"
+  )
+
+  tab.resize(each(320, 390, 740, 1440), 700)
+  open_booster(tab, 1)
+  strip = role(:img, "Trace of altitude")
+  tab.click("Play")
+  tab.point_at(strip, 0.0, 10.0)
+  place = tab.bounding_box(strip)
+  var said = line(tab)
+  tab.pointer_down()
+  for x in 0..=240 by 20 {
+    tab.point_at(strip, F64(x), 10.0)
+    said.add(line(tab))
+    expect tab.bounding_box(strip) == place
+  }
+
+  for word in ["playing", "will hand", "sooner", "outside", "is down"] {
+    expect said.contains(word)
+  }
 }
