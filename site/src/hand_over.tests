@@ -238,3 +238,9 @@ test "the traces stay still, whatever the line says" {
     expect said.contains(word)
   }
 }
+
+test "How to play explains it" {
+  tab = open_page()
+  tab.click("How to play")
+  expect text_of(tab, ".about-hand-over").contains("press Hand over here. It sets the threshold")
+}

@@ -88,6 +88,14 @@ pub view Manual(on.close) {
           "In a debrief, " <strong>"Last {plot.ending_seconds} s"</strong>
           " rescales the traces to the end of that flight, and draws the four landing limits."
         </p>
+        <p class="about-hand-over">
+          "Drag along a trace to the moment when a card should have handed over, and press "
+          <strong>"Hand over here"</strong>
+          ". It sets the threshold of the card in control to that booster's reading, rounded up for ≤ and down for ≥, and flies the plan for all twenty. Undo takes it back."
+        </p>
+        <p>
+          "The line beside the button says what it will do, or why it can't. A moment can't be used if an earlier reading would meet that threshold first."
+        </p>
       </section>
       <section class="wide-only">
         <h3>"The keys"</h3>
