@@ -169,6 +169,17 @@ test "a double click or a held Enter doesn't go on to change the next card" {
   expect thresholds(tab) == "1300 660 15 0"
 }
 
+test "a double click keeps the moment, though a shorter verdict moves the traces up" {
+  tab = open_page()
+  open_booster(tab, 1)
+  _ = line_at(tab, 50)
+  box = tab.bounding_box(button)
+  tab.point_at(button, box.width - 5.0, box.height - 5.0)
+  tab.double_click(button)
+  expect thresholds(tab) == "2157 660 15 0" and text_of(tab, ".clock") == "5.0 s"
+  expect tab.bounding_box(role(:img, "Trace of altitude")).x >= box.x + box.width
+}
+
 test "it works by keyboard, and so do the keys once it has disabled itself" {
   tab = open_page("/#first_light~coast.0.upright.altitude.at_most.1300")
   open_booster(tab, 1)
