@@ -3,6 +3,7 @@ import ./attempt { Attempt }
 import ./cards { Card, Condition, holds, with_condition }
 import ./flight { fly }
 import ./instruments { Gauge, Readings }
+import ./physics { Descent }
 import ./setting { is_only_change }
 
 // With `until` as its condition, this card hands over at this tick.
@@ -22,6 +23,7 @@ pub fn offer_at(cards: [Card], attempt: Attempt, number: Int, tick: Size) -> Off
   require 1 <= number <= attempt.boosters.size
 
   spec flown = attempt.boosters[number - 1].flight
+  spec descent = attempt.boosters[number - 1].descent
   claim (result is :not_flown) == (cards != attempt.cards)
   claim (result is :down) == (cards == attempt.cards and tick >= flown.end())
   claim (result is :out_of_cards)
@@ -34,9 +36,9 @@ pub fn offer_at(cards: [Card], attempt: Attempt, number: Int, tick: Size) -> Off
       and is_tightest(it.until, flown.at(tick).readings)
   }
 
-  // The line is never false, and the button never fails to make an edit or makes more than one.
-  claim if result is :ready(it) { comes_true(it, cards, attempt, number) }
-  claim if result is :sooner(it) { comes_true(it, cards, attempt, number) and it.tick != tick }
+  // The line is never false, and a press always moves one threshold and nothing else.
+  claim if result is :ready(it) { comes_true(it, cards, descent) }
+  claim if result is :sooner(it) { comes_true(it, cards, descent) and it.tick != tick }
   claim if result is :ready(it) { moves_one_threshold(it, cards) }
 
   if cards != attempt.cards { return :not_flown }
@@ -58,6 +60,9 @@ pub fn offer_at(cards: [Card], attempt: Attempt, number: Int, tick: Size) -> Off
 // Moves a threshold to the reading, in whole units. It's none if that's outside the gauge's range.
 fn moved_to(condition: Condition, readings: Readings) -> Condition? {
   claim if result is some(it) { is_tightest(it, readings) }
+  claim if result is some(it) {
+    it.gauge == condition.gauge and it.comparison == condition.comparison
+  }
 
   gauge = condition.gauge
   threshold = match condition.comparison {
@@ -73,13 +78,10 @@ spec fn is_tightest(until: Condition, readings: Readings) -> Bool {
   holds(until, readings) and -10 < readings.on(until.gauge) - 10 * until.threshold < 10
 }
 
-spec fn comes_true(handover: Handover, cards: [Card], attempt: Attempt, number: Int) -> Bool {
-  require 1 <= number <= attempt.boosters.size
-
+// An attempt's flights are those of `fly`, so this is what the booster does in the next one.
+spec fn comes_true(handover: Handover, cards: [Card], descent: Descent) -> Bool {
   Handover { card, until, tick } = handover
-  if card >= cards.size { return false }
-  next = Attempt(attempt.mission, with_condition(cards, card, until))
-  next.boosters[number - 1].flight.handover(card) == tick
+  card < cards.size and fly(with_condition(cards, card, until), descent).handover(card) == tick
 }
 
 spec fn moves_one_threshold(handover: Handover, cards: [Card]) -> Bool {
