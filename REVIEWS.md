@@ -42,3 +42,57 @@ All but the last of these used the built site in Chromium.
 - Thresholds that were blank, fractional, huge or out of range, and one that was still being typed when another control was pressed.
 - Links that were cut, badly escaped or had huge numbers, a link opened twice, Back and Forward, two tabs, and full storage.
 - The diagnosis against a search of every value of every threshold, for 597 lost boosters in the first drafts and in spoiled plans. It never missed a change that would have landed the booster.
+
+## 2027-01-08, a second review, of d291b48
+
+Two more bugs were found. Neither loses data. The code hasn't changed since the review above, so its bug is still open.
+
+### Bug: in a large window, a click on the middle of a splash opens nothing
+
+**Input.** Start with nothing saved, in a window whose page is 1920 × 950.
+
+1. In First light, set card 1's threshold to 1400, fly the plan and skip to the end.
+2. Choose the Deck camera, and let it settle. Booster 1's splash is the pair of rings to the right of the barge.
+3. Click the middle of the rings, at (1397, 833).
+
+**The right answer.** Booster 1's debrief opens. SPEC.md says that "selecting any splash opens its instrument traces", and the page itself says "Select a splash or a red buoy to see why." The same steps work at 1440 × 900.
+
+**What it did.** Nothing opened. A click on the very top of the outer ring did open it.
+
+It also happens with Follow, the camera that the page starts with:
+
+- At 2560 × 1300, with 1600 in card 1, a click on the middle of either splash opens nothing (boosters 9 and 18).
+- At 3840 × 2000, with the same plan, the top of the ring fails too.
+- At 1920 × 950, with 1650 in card 1, the middle of booster 18's splash works, but 17 pixels to its right doesn't, though that's still within the inner ring.
+
+### Bug: on a phone, scrolling over the traces loses the moment that you chose
+
+**Input.** Start with nothing saved, on a touch screen of 375 × 550. This was Chromium's emulation, and not a real phone.
+
+1. In First light, skip to the end and open booster 1.
+2. Scroll the fuel trace to the middle of the screen, and drag along it to 5.0 s. The line gives card 1 and altitude ≤ 2,157 m, but it and its button are now above the top of the screen.
+3. Scroll back to the button, by a swipe straight down that starts a little left of the middle of the drift trace.
+4. Press "Hand over here".
+
+**The right answer.** A swipe that scrolls the page leaves the replay at 5.0 s, and card 1 gets 2157. TICKET.md has you find the moment on the traces and then press the button, and says that this works on a phone.
+
+**What it did.** The page scrolled, and the replay also jumped to 13.0 s, where the finger first came down. The line changed to match, and the press set card 2's threshold to 798. The same happened at 390 × 750 and 844 × 340, and a swipe from the altitude or the fuel trace moved the replay too. The traces take up over half of the screen's width, so they're where a thumb is likely to land.
+
+### For the owner to decide
+
+These are the browser's own ways, so they aren't counted as bugs, but each can change a plan unawares.
+
+- **Should a scroll that starts on a card's slider move it?** On the emulated phone, one took a Burn's throttle from 100% to 38%. A slider on a bare page does the same.
+- **Should F fly the plan while a gauge's menu has the focus?** It picks "fall speed" instead, so card 1's altitude ≤ 1300 became fall speed ≤ 20, and nothing flew. Undo takes it back.
+- **Should Ctrl+Z be the page's Undo once a threshold has been entered?** Type 2400, press Enter and then Ctrl+Z. The field shows 1300, but the saved plan keeps 2400 until you leave the field.
+
+### What was tried, and held
+
+All of it used the built site in Chromium.
+
+- The brief's three rules, checked apart from the program against the readouts at every tick of 80 flights of random plans (23,441 ticks). Each handover, ignition, use of fuel, landing and incident agreed.
+- About 3,000 random moves, a quarter of them at a phone's size, against a model of Undo, Redo and what's saved. They mixed edits, links, Reset, "Fly my best", missions and reloads.
+- 55 rows from anywhere in a map, among changes of its setting, step and order. Each gave the twenty fates that it showed when it was flown.
+- Undo, Reset, Remove and a change of mission while a card was being moved, and dragging a card whose threshold was half typed.
+- A tab that was frozen, or brought back by Back, after another had saved plans and scores. A slider dragged with a second tab open, and storage blocked outright.
+- Links with a query or with escaped tildes, the roster's sort by each column, and where the focus goes as a debrief opens and closes.
