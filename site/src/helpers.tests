@@ -3,6 +3,11 @@ import test_tabs { BrowserTab, css, open_blank_tab }
 import ./rules/missions { Mission }
 import ./rules/progress { Progress }
 
+// A link to First light's first draft.
+pub const first_draft_link = "/#156~first_light~coast.0.upright.altitude.at_most.1300"
+  + "~lean.20.barge.altitude.at_most.660~burn.100.barge.fall_speed.at_most.15"
+  + "~descend.4.barge.altitude.at_most.0"
+
 // Few frames keep the tests quick.
 pub fn open_page(address: Str = "/") -> BrowserTab {
   tab = open_blank_tab()
@@ -34,6 +39,13 @@ pub fn open_at_the_end() -> BrowserTab {
   tab.click("Skip to the end")
   test_tabs.wait(2s)
   tab
+}
+
+// Flies the plan, and opens booster 1's debrief at 5.0 s.
+pub fn go_to_five_seconds(tab: BrowserTab) {
+  _ = fly_to_the_end(tab)
+  tab.click(css("[aria-label^='Booster 1:']"))
+  tab.type("Flight time", "50")
 }
 
 pub fn my_best(tab: BrowserTab) -> Text {
