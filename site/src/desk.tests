@@ -1,5 +1,7 @@
 import test_tabs { BrowserTab, css }
-import ./helpers { enter, fly_to_the_end, open_page, saved_progress }
+import ./helpers {
+  enter, first_draft_link, fly_to_the_end, go_to_five_seconds, open_page, saved_progress,
+}
 
 with test_tabs
 
@@ -32,7 +34,18 @@ test "a slider that passes through a plan that was set aside keeps nothing more"
 }
 
 // Every control that changes a part of the plan.
-type Edit = slider | threshold | gauge | comparison | aim | add | remove | move | remedy
+type Edit =
+  | slider
+  | threshold
+  | gauge
+  | comparison
+  | aim
+  | add
+  | remove
+  | move
+  | remedy
+  | hand_over
+  | map_row
 
 fn make(tab: BrowserTab, change: Edit) {
   match change {
@@ -51,6 +64,11 @@ fn make(tab: BrowserTab, change: Edit) {
       _ = fly_to_the_end(tab)
       for button in ["Show me one", "Make that change and fly"] { tab.click(button) }
     }
+    :hand_over => {
+      go_to_five_seconds(tab)
+      tab.click("Hand over here")
+    }
+    :map_row => for button in ["Explore card 1", "Fly 1,250 m"] { tab.click(button) }
   }
 }
 
@@ -87,4 +105,31 @@ test "an edit from or to a plan that was once set aside is as ordinary as any ot
   for button in ["Reset", "Undo"] { tab.click(button) }
 
   expect_ordinary(tab, change)
+}
+
+// The plan that's saved has to be set aside by `take_over`, which brings a shared one to match it.
+fn expect_kept(tab: BrowserTab, link: Str, take_over: fn()) {
+  own = saved_progress(tab, :first_light).cards else panic("nothing was saved")
+  tab.visit(link)
+  take_over()
+  expect saved_progress(tab, :first_light).cards == some(own)
+  enter(tab, "Card 1 threshold", "77")
+  expect saved_progress(tab, :first_light).set_aside == [own]
+}
+
+test "a person's own plan is set aside by any edit that makes a shared one the same" {
+  set_time_limit(120s)
+  tab = open_page()
+  change = each(Edit.all)
+  make(tab, change)
+  expect_kept(tab, first_draft_link, () => make(tab, change))
+}
+
+test "a person's own plan is set aside by any replacement of a shared one, even by the same" {
+  set_time_limit(120s)
+  tab = open_page()
+  for button in ["Skip to the end", "Add Coast", "Undo"] { tab.click(button) }
+
+  button = each("Reset", "Fly my best")
+  expect_kept(tab, first_draft_link.replace("1300", "1200"), () => tab.click(button))
 }

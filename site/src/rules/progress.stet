@@ -49,6 +49,11 @@ pub fn Progress.save_cards(edit self, cards: Cards, edited_from: Cards?) {
     if keeps(old self, plan) and some(plan) != edited_from { keeps(self, plan) }
   }
 
+  // A change to some other plan, such as a shared one, puts the saved plan out of later edits' reach.
+  claim if old @cards is some(own) and edited_from is some(other) and other != own {
+    @set_aside.has(own)
+  }
+
   // What's been set aside stays so.
   claim every plan in old @set_aside { @set_aside.has(plan) }
 
