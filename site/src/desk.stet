@@ -8,6 +8,7 @@ import ./rules/cards { Card, Condition, Maneuver, fresh_card }
 import ./rules/missions { Mission }
 import ./rules/offer { offer_at }
 import ./rules/plan { Cards, Plan }
+import ./rules/progress { Source }
 
 // How a plan took over from the one before it. Undo and Redo set a plan aside only where that did.
 // A `shared` plan is someone else's, from a link, and is never saved.
@@ -136,21 +137,21 @@ pub fn set_amount(id: Int, amount: Int) {
   if card == before[position] { return }
   if @sliding != id { begin_edit() }
   @current.plan.set(id, card)
-  finish_step(before)
+  finish_step(:edit_of(before))
   @sliding = id
 }
 
 pub fn start_over() { replace_plan(@mission.first_draft()) }
 
 pub fn step_back() {
-  before = if @current.origin == :edited { some(@plan.cards()) } else { none }
-  if @history.undo(edit @current) { finish_step(before) }
+  source: Source = if @current.origin == :edited { :edit_of(@plan.cards()) } else { :revisit }
+  if @history.undo(edit @current) { finish_step(source) }
 }
 
 pub fn step_forward() {
   before = @plan.cards()
   if @history.redo(edit @current) {
-    finish_step(if @current.origin == :edited { some(before) } else { none })
+    finish_step(if @current.origin == :edited { :edit_of(before) } else { :revisit })
   }
 }
 
@@ -158,7 +159,7 @@ pub fn step_forward() {
 fn replace_plan(cards: [Card]) {
   if cards == @plan.cards() and @current.origin != :shared { return }
   @history.record(replace(edit @current, Version { plan: Plan(cards) }))
-  finish_step(none)
+  finish_step(:replacement)
 }
 
 fn change(make_change: fn(edit Plan)) {
@@ -170,7 +171,7 @@ fn change(make_change: fn(edit Plan)) {
   is_edit = changed.cards() != before
   if is_edit { begin_edit() }
   @current.plan = changed
-  if is_edit { finish_step(before) }
+  if is_edit { finish_step(:edit_of(before)) }
 }
 
 // A change makes a shared plan the person's own, even if they then undo it.
@@ -180,9 +181,8 @@ fn begin_edit() {
   @current.origin = :edited
 }
 
-// `edited_from` is none if the plan was replaced as a whole.
-fn finish_step(edited_from: Cards?) {
+fn finish_step(source: Source) {
   @sliding = none
-  if edited_from is none { explorer.close() } else { explorer.follow_edit() }
-  if @current.origin != :shared { logbook.save_cards(@mission, @plan.cards(), edited_from) }
+  if source is :edit_of(_) { explorer.follow_edit() } else { explorer.close() }
+  if @current.origin != :shared { logbook.save_cards(@mission, @plan.cards(), source) }
 }

@@ -4,7 +4,7 @@ import storage
 import ./rules/attempt { Attempt, Score }
 import ./rules/missions { Mission }
 import ./rules/plan { Cards }
-import ./rules/progress { Progress }
+import ./rules/progress { Progress, Source }
 
 // The keys are the missions' names.
 data Logbook { last_mission: Mission = :first_light, missions: Map<Text, Progress> = Map() }
@@ -46,10 +46,8 @@ pub fn best_cards_for(mission: Mission) -> Cards? {
 
 pub fn save_mission(mission: Mission) { @saved.change(it => it.last_mission = mission) }
 
-pub fn save_cards(mission: Mission, cards: Cards, edited_from: Cards?) {
-  @saved.change(
-    it => it.missions.get_or_insert(mission.name, Progress()).save_cards(cards, edited_from)
-  )
+pub fn save_cards(mission: Mission, cards: Cards, source: Source) {
+  @saved.change(it => it.missions.get_or_insert(mission.name, Progress()).save_cards(cards, source))
 }
 
 pub fn save_score(attempt: Attempt) {

@@ -40,17 +40,21 @@ spec fn keeps(progress: Progress, plan: Cards) -> Bool {
   progress.cards == some(plan) or progress.set_aside.has(plan)
 }
 
-// `edited_from` is the plan that these cards are a change to, if there is one.
-pub fn Progress.save_cards(edit self, cards: Cards, edited_from: Cards?) {
+// How the cards that are being saved came to be in the editor. A `revisit` is an Undo or a Redo
+// across a replacement, which may just come back to the saved plan from a look at a shared one.
+pub type Source = edit_of(Cards) | replacement | revisit
+
+pub fn Progress.save_cards(edit self, cards: Cards, source: Source) {
   claim @cards == some(cards) and @best == old @best and @best_cards == old @best_cards
 
   // No plan is lost, other than the one that was edited.
   claim every plan: Cards {
-    if keeps(old self, plan) and some(plan) != edited_from { keeps(self, plan) }
+    if keeps(old self, plan) and source != :edit_of(plan) { keeps(self, plan) }
   }
 
-  // A change to some other plan, such as a shared one, puts the saved plan out of later edits' reach.
-  claim if old @cards is some(own) and edited_from is some(other) and other != own {
+  // A replacement, or a change to some other plan such as a shared one, puts the saved plan out of
+  // the reach of later edits, even if the new cards are the same.
+  claim if old @cards is some(own) and source != :edit_of(own) and source != :revisit {
     @set_aside.has(own)
   }
 
@@ -58,11 +62,24 @@ pub fn Progress.save_cards(edit self, cards: Cards, edited_from: Cards?) {
   claim every plan in old @set_aside { @set_aside.has(plan) }
 
   // An ordinary edit sets nothing aside, or the list would grow with each move of a slider.
-  claim if old @cards == edited_from { @set_aside == old @set_aside }
+  claim if old @cards is some(own) and source == :edit_of(own) { @set_aside == old @set_aside }
 
-  if @cards != edited_from and @cards is some(replaced) and replaced != cards {
-    @set_aside.retain(plan => plan != replaced)
-    @set_aside.push(replaced)
+  // Nor does a first save, or coming back to the saved plan.
+  claim if old @cards is none or (source == :revisit and old @cards == some(cards)) {
+    @set_aside == old @set_aside
+  }
+
+  if @cards is some(saved) {
+    is_replaced = match source {
+      :edit_of(edited) => edited != saved
+      :replacement => true
+      :revisit => cards != saved
+    }
+
+    if is_replaced {
+      @set_aside.retain(plan => plan != saved)
+      @set_aside.push(saved)
+    }
   }
 
   @cards = cards
