@@ -2,7 +2,7 @@
 // (booster 9) to 148.5 m right of it (booster 6). With their margins, that makes 1.608 pixels to
 // the meter, and puts the middle of the deck at 388.
 import test_tabs { BrowserTab, css, wait }
-import ../helpers { open_at_the_end, open_mission, open_page, text_of }
+import ../helpers { enter, fly_to_the_end, open_at_the_end, open_mission, open_page, text_of }
 
 with test_tabs
 
@@ -29,6 +29,48 @@ test "a click on a splash or a buoy opens its debrief, and one on empty sky clos
   expect text_of(tab, ".debrief h2") == "Booster 10: Landed"
   click_at(tab, 100.0, 400.0)
   expect tab.count(css(".limits")) == 0
+}
+
+// Flies First light with this threshold in card 1, and lets the camera settle.
+fn open_splashes(threshold: Str, shot: Str, width: Int, height: Int) -> BrowserTab {
+  tab = open_page()
+  enter(tab, "Card 1 threshold", threshold)
+  _ = fly_to_the_end(tab)
+  tab.click(shot)
+  tab.resize(width, height)
+  wait(2s)
+  tab
+}
+
+// What a click at a point of the page opens, from the fleet's view.
+fn opened_at(tab: BrowserTab, x: F64, y: F64) -> Text {
+  tab.press("escape")
+  sky = tab.bounding_box(css("canvas"))
+  tab.point_at(css("canvas"), x - sky.x, y - sky.y)
+  tab.pointer_down()
+  tab.pointer_up()
+  text_of(tab, ".debrief h2").cut(':').0
+}
+
+test "in the Deck's close-up, a click anywhere in a splash's rings opens it" {
+  set_time_limit(120s)
+  tab = open_splashes("1400", "Deck", 1920, 950)
+  expect opened_at(tab, 1397.0, 833.0) == "Booster 1"
+  expect opened_at(tab, 1457.0, 833.0) == "Booster 1"
+  expect opened_at(tab, 1397.0, 349.0) == "First light"
+
+  // Booster 6 came down furthest to the right, so it has the last buoy.
+  expect opened_at(tab, 1298.0, 882.0) == "Booster 6"
+  tab.resize(1440, 900)
+  wait(1s)
+  expect opened_at(tab, 1020.0, 770.0) == "Booster 1"
+}
+
+test "in a very large window, a click on a splash opens it with the first camera too" {
+  set_time_limit(120s)
+  tab = open_splashes("1600", "Follow", 2560, 1300)
+  expect opened_at(tab, 689.0, 1182.0) == "Booster 9"
+  expect opened_at(tab, 1825.0, 1182.0) == "Booster 18"
 }
 
 test "the buoys show the landings and the losses, in their order along the sea" {
