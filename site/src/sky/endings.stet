@@ -6,6 +6,23 @@ import ./camera { Point }
 import ./rocket { Pose }
 import ./shapes { Pen, disc, glow, scatter }
 
+// A ring is this much as tall as it's wide.
+const ring_flatness = 0.2
+const ring_line = 1.2
+
+// The rings that spread from a splash, in pixels. `radii` are their half widths, innermost first.
+pub data Rings { middle: Point, radii: [F64; 2] }
+
+pub fn Rings.new(pose: Pose, age: F64) -> Rings {
+  size = size_of(pose)
+  Rings {
+    middle: Point { x: pose.feet.x, y: pose.feet.y + 4.0 * pose.scale },
+    radii: [size * 3.0 * (0.3 + age), size * 7.0 * (0.3 + age)],
+  }
+}
+
+fn size_of(pose: Pose) -> F64 { max(pose.scale, 1.3) }
+
 pub fn draw(pen: Pen, fate: Fate, pose: Pose, age: F64) {
   match fate {
     :landed => rocket.draw(pen, Pose { ..pose, tilt: pose.tilt * (1.0 - age).powi(4) })
@@ -21,23 +38,21 @@ fn draw_topple(pen: Pen, pose: Pose, age: F64) {
 }
 
 fn draw_splash(pen: Pen, pose: Pose, age: F64) {
-  size = max(pose.scale, 1.3)
-  surface = Point { x: pose.feet.x, y: pose.feet.y + 4.0 * pose.scale }
+  Rings { middle, radii } = Rings(pose, age)
   pen.stroke_style = "#e2f2ff"
-  pen.line_width = 1.2
-  for ring in [3.0, 7.0] {
-    radius = size * ring * (0.3 + age)
+  pen.line_width = ring_line
+  for radius in radii {
     pen.begin_path()
-    pen.ellipse(surface.x, surface.y, radius, radius * 0.2, 0, 0, tau)
+    pen.ellipse(middle.x, middle.y, radius, radius * ring_flatness, 0, 0, tau)
     pen.stroke()
   }
 
   pen.fill_style = "#e2f2ff"
-  draw_spray(pen, surface, size, 12.0, age)
+  draw_spray(pen, middle, size_of(pose), 12.0, age)
 }
 
 fn draw_fire(pen: Pen, pose: Pose, age: F64) {
-  size = max(pose.scale, 1.3)
+  size = size_of(pose)
   glow(pen, pose.feet, 5.0 * size, 6.0 * size, "255 110 50", 1.0)
   blast = size * (8.0 + 24.0 * age.sqrt())
   center = Point { x: pose.feet.x, y: pose.feet.y - 12.0 * size * age }

@@ -6,7 +6,7 @@ import ../rules/fate { fate_of }
 import ../rules/flight { Flight }
 import ../rules/instruments { from_tenths }
 import ./camera { Camera, Point, mix }
-import ./endings
+import ./endings { Rings }
 import ./rocket { Pose }
 import ./shapes { Pen, scatter }
 
@@ -63,8 +63,7 @@ fn draw_trail(pen: Pen, scene: Scene, flight: Flight) {
 fn draw_booster(pen: Pen, scene: Scene, booster: Booster) {
   pose = scene.pose_of(booster)
   if booster.is_down_at(scene.tick()) {
-    age = min((scene.playhead - F64(booster.flight.end())) / ticks_to_settle, 1.0)
-    endings.draw(pen, fate_of(booster.flight), pose, age)
+    endings.draw(pen, fate_of(booster.flight), pose, scene.age_of(booster))
     return
   }
 
@@ -75,6 +74,17 @@ fn draw_booster(pen: Pen, scene: Scene, booster: Booster) {
   pen.clip()
   rocket.draw(pen, pose)
   pen.restore()
+}
+
+// How far a booster that's down has settled, from 0 to 1.
+fn Scene.age_of(self, booster: Booster) -> F64 {
+  min((@playhead - F64(booster.flight.end())) / ticks_to_settle, 1.0)
+}
+
+// It's none unless the booster is in the sea by now.
+pub fn Scene.rings_of(self, booster: Booster) -> Rings? {
+  if not booster.is_down_at(@tick()) or fate_of(booster.flight) != :splashed { return none }
+  Rings(@pose_of(booster), @age_of(booster))
 }
 
 // A booster glides between one tick's place and the next.
