@@ -27,8 +27,33 @@ fn buoy_of(scene: Scene, booster: Booster) -> Point {
 
 fn order_of(booster: Booster) -> (Int, Int) { (booster.flight.touchdown().offset, booster.number) }
 
-// The number of the booster whose body, wreck or buoy is nearest to a point, if any is near.
+// The number of the booster that a click at a point selects. Buoys are drawn over splashes.
 pub fn booster_at(scene: Scene, point: Point) -> Int? {
+  buoy_at(scene, point) else splash_at(scene, point) else booster_near(scene, point)
+}
+
+fn buoy_at(scene: Scene, point: Point) -> Int? {
+  scene.attempt.boosters.first_where(
+    it => it.is_down_at(scene.tick()) and point.distance_to(buoy_of(scene, it)) <= radius
+  )?.number
+}
+
+// Where splashes overlap, it's the one whose middle is nearest.
+fn splash_at(scene: Scene, point: Point) -> Int? {
+  under = scene.attempt.boosters.filter_map(booster => {
+    rings = try scene.rings_of(booster)
+    if rings.contain(point) {
+      some((point.distance_to(rings.middle), booster.number))
+    } else {
+      none
+    }
+  })
+
+  under.min_by(it => it.0)?.1
+}
+
+// The booster whose body, wreck or buoy is nearest, if any is near.
+fn booster_near(scene: Scene, point: Point) -> Int? {
   nearest = try scene.attempt.boosters.min_by(booster => gap_to(scene, booster, point))
   if gap_to(scene, nearest, point) <= pointer_reach { nearest.number } else { none }
 }

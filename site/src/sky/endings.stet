@@ -21,6 +21,13 @@ pub fn Rings.new(pose: Pose, age: F64) -> Rings {
   }
 }
 
+// Whether a point is within the outer ring, or on its line.
+pub fn Rings.contain(self, point: Point) -> Bool {
+  across = (point.x - @middle.x) / (@radii[1] + ring_line / 2.0)
+  down = (point.y - @middle.y) / (@radii[1] * ring_flatness + ring_line / 2.0)
+  across.hypot(down) <= 1.0
+}
+
 fn size_of(pose: Pose) -> F64 { max(pose.scale, 1.3) }
 
 pub fn draw(pen: Pen, fate: Fate, pose: Pose, age: F64) {

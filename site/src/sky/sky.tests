@@ -59,8 +59,8 @@ test "in the Deck's close-up, a click anywhere in a splash's rings opens it" {
   expect opened_at(tab, 1457.0, 833.0) == "Booster 1"
   expect opened_at(tab, 1397.0, 349.0) == "First light"
 
-  // Booster 6 came down furthest to the right, so it has the last buoy.
-  expect opened_at(tab, 1298.0, 882.0) == "Booster 6"
+  // Only booster 18 came down further to the right, so this is the last buoy but one.
+  expect opened_at(tab, 1262.0, 882.0) == "Booster 6"
   tab.resize(1440, 900)
   wait(1s)
   expect opened_at(tab, 1020.0, 770.0) == "Booster 1"
