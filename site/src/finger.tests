@@ -1,18 +1,19 @@
 import test_tabs { BrowserTab, css, role }
-import ./helpers { go_to_five_seconds, open_phone, text_of }
+import ./helpers { first_draft_link, go_to_five_seconds, open_phone, text_of }
 
 with test_tabs
 
 const drift = role(:img, "Trace of drift")
 
 // Puts a finger a quarter of the way along a control, moves it by each step, and lifts it. A step
-// goes right, and then toward the far end of the screen. Returns how far the page scrolled.
+// goes right, and up or down, whichever has the room. Returns how far the page scrolled.
 fn swipe(tab: BrowserTab, control: Str, steps: [(F64, F64)]) -> F64 {
   var x = tab.bounding_box(control).width / 4.0, y = 10.0
   tab.finger_down(control, x, y)
   start = tab.bounding_box(control).y
+  is_upward = start > 275.0 or tab.bounding_box(css("main")).y > -50.0
   for (across, along) in steps {
-    (x, y) = (x + across, y + along.copysign(275.0 - start))
+    (x, y) = (x + across, if is_upward { y - along } else { y + along })
     tab.finger_move(control, x, y)
   }
 
@@ -29,7 +30,7 @@ fn open_debrief() -> BrowserTab {
 test "a scroll from a trace or a slider leaves the moment for Hand over here, and the plan" {
   set_time_limit(120s)
   tab = open_debrief()
-  expect swipe(tab, each(drift, "Flight time", "Card 3 throttle"), [(0.0, 120.0)]) > 50.0
+  expect swipe(tab, each(drift, "Flight time", "Card 3 throttle"), [(0.0, 50.0)]) > 20.0
   expect text_of(tab, ".clock") == "5.0 s" and tab.value("Flight time") == "50"
   expect tab.value("Card 3 throttle") == "100" and tab.is_disabled("Undo")
   tab.tap("Hand over here")
@@ -51,4 +52,55 @@ test "a tap or a sideways drag still moves the replay, or changes a throttle" {
   expect tab.value("Card 3 throttle") == "58"
   tab.tap("Undo")
   expect tab.value("Card 3 throttle") == "100" and tab.is_disabled("Undo")
+}
+
+// One of each kind of thing that answers a finger, but a card's handle, which drags its card.
+const controls: List<Text> = [
+  css("canvas"),
+  "Deck",
+  "Flight time",
+  "Hand over here",
+  "Last 5 s",
+  drift,
+  role(:img, "Trace of throttle"),
+  "Fly 1,320 m",
+  "Redo",
+  "Card 2 angle",
+  "Card 2 gauge",
+  "Card 2 threshold",
+  "Card 3 throttle",
+  "Card 4 speed",
+]
+
+fn all_of_it(tab: BrowserTab) -> Text { tab.screen() + (tab.stored(:local, "logbook") else "") }
+
+test "no scroll changes anything, wherever it starts and however it wanders" {
+  set_time_limit(240s)
+  tab = open_phone(375, 550, first_draft_link.replace("660", "650"))
+
+  // The plan is still a shared one, and there's something to undo and to redo.
+  for button in ["Dismiss", "Reset", "Undo"] { tab.click(button) }
+
+  go_to_five_seconds(tab)
+  _ = helpers.explore(tab, 1)
+  before = all_of_it(tab)
+  steps: List<(F64, F64)> =
+    each([(0.0, 50.0)], [(40.0, 40.0)], [(9.0, 0.0), (0.0, 50.0)], [(0.0, 30.0), (60.0, 0.0)])
+
+  for control in controls {
+    expect swipe(tab, control, steps) > 0.0
+    expect all_of_it(tab) == before
+  }
+}
+
+test "a scroll doesn't pause the replay, and the keys work on a slider afterward" {
+  set_time_limit(120s)
+  tab = open_debrief()
+  tab.click("Play")
+  for control in [drift, "Card 3 throttle", "Flight time"] {
+    expect swipe(tab, control, [(0.0, 50.0)]) > 20.0 and tab.is_visible("Pause")
+  }
+
+  tab.press_in("Card 3 throttle", "left")
+  expect text_of(tab, "li:nth-child(3) .amount") == "99%"
 }
