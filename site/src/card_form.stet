@@ -1,8 +1,10 @@
 // One card, with a field for each thing about it that can be changed.
+import browser
 import icons { Icon }
 import widgets/toasts
 import ./colors
 import ./desk
+import ./finger { scroll_guard }
 import ./replay
 import ./rules/cards { Aim, Card, Comparison, Condition }
 import ./rules/instruments { Gauge }
@@ -18,6 +20,7 @@ pub view CardForm(
   on.remove,
 ) {
   live name = "Card {position + 1}"
+  live slider = scroll_guard(on.pick: on.slide(value))
   live flying = if desk.is_flown { replay.attempt.flying_on(position, replay.tick) } else { 0 }
   live mistiming = if desk.is_flown and replay.blame?.rerun.card == position {
     replay.blame?.timing
@@ -63,7 +66,8 @@ pub view CardForm(
           min={card.maneuver.least}
           max={card.maneuver.most}
           value={card.amount}
-          on.input={on.slide(value)}
+          on.mount={@slider.watch(element)}
+          on.input={@slider.pick(value)}
         />
         <span class="amount">"{card.amount}{card.maneuver.unit}"</span>
       </div>

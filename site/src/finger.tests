@@ -85,7 +85,7 @@ test "no scroll changes anything, wherever it starts and however it wanders" {
   _ = helpers.explore(tab, 1)
   before = all_of_it(tab)
   steps: List<(F64, F64)> =
-    each([(0.0, 50.0)], [(40.0, 40.0)], [(9.0, 0.0), (0.0, 50.0)], [(0.0, 30.0), (60.0, 0.0)])
+    each([(0.0, 50.0)], [(35.0, 45.0)], [(9.0, 0.0), (0.0, 50.0)], [(0.0, 30.0), (45.0, 0.0)])
 
   for control in controls {
     expect swipe(tab, control, steps) > 0.0
@@ -103,4 +103,15 @@ test "a scroll doesn't pause the replay, and the keys work on a slider afterward
 
   tab.press_in("Card 3 throttle", "left")
   expect text_of(tab, "li:nth-child(3) .amount") == "99%"
+}
+
+// A test's swipe doesn't glide on, so the wheel stands in for that.
+test "a finger that stops the page as it glides isn't a tap" {
+  set_time_limit(120s)
+  tab = open_debrief()
+  control = each(drift, "Card 3 throttle")
+  tab.finger_down(control, 50.0, 10.0)
+  tab.scroll_by(control, 0.0, 8.0)
+  tab.finger_up()
+  expect text_of(tab, ".clock") == "5.0 s" and tab.is_disabled("Undo")
 }

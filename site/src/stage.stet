@@ -1,5 +1,7 @@
 // The sky, with its scoreboard and the replay's controls.
+import browser
 import icons { Icon }
+import ./finger { scroll_guard }
 import ./replay
 import ./rules/instruments { Gauge }
 import ./rules/missions { fleet_size }
@@ -35,6 +37,8 @@ view Scoreboard() {
 }
 
 view Transport() {
+  live slider = scroll_guard(on.pick: replay.go_to(value))
+
   <div class="transport">
     <button
       class="icon ghost"
@@ -58,7 +62,8 @@ view Transport() {
       min="0"
       max={replay.length}
       value={replay.tick}
-      on.input={replay.go_to(value)}
+      on.mount={@slider.watch(element)}
+      on.input={@slider.pick(value)}
     />
     <span class="clock">{Gauge.clock.show(replay.clock)}</span>
     <div class="segmented" role="group" aria-label="Replay speed">

@@ -1,5 +1,7 @@
 // A booster's instrument traces, colored by the card that was in control.
+import browser
 import ./colors
+import ./finger { scroll_guard }
 import ./plot { Channel, Plot, Span }
 import ./replay
 import ./rules/cards { Card }
@@ -71,6 +73,7 @@ pub view Traces(cards: [Card], flight: Flight, rerun: Rerun?) {
 
 view Strip(cards: [Card], flight: Flight, rerun: Rerun?, channel: Channel, span: Span) {
   var is_dragging = false
+  live guard = scroll_guard(on.pick: replay.go_to(value))
 
   // The rerun may still be high up at this flight's end, and would flatten its last meters.
   live scale = if @is_ending_only {
@@ -79,12 +82,13 @@ view Strip(cards: [Card], flight: Flight, rerun: Rerun?, channel: Channel, span:
     Plot(channel, span, [flight, rerun?.flight else flight], none)
   }
 
-  fn scrub(event: PointerEvent) { replay.go_to(span.tick_at(event.x / event.width)) }
+  fn scrub(event: PointerEvent) { @guard.pick(span.tick_at(event.x / event.width)) }
 
   <svg
     viewBox="0 0 {plot.width} {plot.height}"
     role="img"
     aria-label="Trace of {channel.label()}"
+    on.mount={@guard.watch(element)}
     on.pointerdown={
       @is_dragging = event.button == 0
       if @is_dragging { scrub(event) }
