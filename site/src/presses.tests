@@ -1,5 +1,5 @@
 import test_tabs { BrowserTab, css }
-import ./helpers { explore, my_best, open_at_the_end, text_of }
+import ./helpers { explore, go_to_five_seconds, my_best, open_at_the_end, open_page, text_of }
 
 with test_tabs
 
@@ -39,4 +39,101 @@ test "a click on Last 5 s enters the threshold being typed, and then turns the s
   tab.type("Card 1 threshold", "1310")
   click_slowly(tab, "Last 5 s")
   expect tab.is_checked("Last 5 s") and tab.value("Card 1 threshold") == "1310"
+}
+
+type Way = enter_only | enter_first | mouse | finger
+
+// Opens booster 1's debrief and a card's map, types that card's threshold, and presses a control
+// in the middle, or the sky on its last buoy. Returns all that's then shown and saved.
+fn outcome(card: Int, typed: Str, control: Str, way: Way) -> Text {
+  tab = open_page()
+  go_to_five_seconds(tab)
+  _ = explore(tab, card)
+  tab.type("Card {card} threshold", typed)
+  if way is :enter_only | :enter_first { tab.press("enter") }
+  test_tabs.wait(400ms)
+  if way != :enter_only { press(tab, control, way == :finger) }
+  tab.click("Skip to the end")
+  _ = helpers.summary(tab)
+  seen = tab.screen() + (tab.stored(:local, "logbook") else "")
+  tab.store(:local, "logbook", none)
+  tab.close()
+  seen
+}
+
+fn press(tab: BrowserTab, control: Str, is_by_finger: Bool) {
+  box = tab.bounding_box(control)
+  (x, y) = (box.width / 2.0, box.height / 2.0)
+  if is_by_finger {
+    tab.finger_down(control, x, y)
+    tab.finger_up()
+  } else {
+    tab.point_at(control, x, y)
+    tab.pointer_down()
+    test_tabs.wait(400ms)
+    tab.pointer_up()
+  }
+
+  test_tabs.wait(200ms)
+}
+
+// Card 1's entry moves the map's rows and the debrief. Card 4's makes the map taller, which moves
+// its buttons and the replay's, and adds a note above the editor's.
+test "a click or a tap after typing does just what it does after Enter" {
+  set_time_limit(240s)
+  (card, typed, control) = each(
+    (1, "1310", "Fly 1,380 m"),
+    (1, "1250", css("[aria-label^='1,210 m, booster 3:']")),
+    (1, "1310", "Last 5 s"),
+    (1, "1310", "Undo"),
+    (1, "1310", "Remove card 2"),
+    (4, "200", "Step 100"),
+    (4, "200", "8×"),
+    (4, "200", "Add Burn"),
+  )
+
+  expected = outcome(card, typed, control, :enter_first)
+  for way in [Way.mouse, Way.finger] { expect outcome(card, typed, control, way) == expected }
+}
+
+test "a click or a tap on what the entry takes away does nothing more" {
+  set_time_limit(240s)
+  expected = outcome(1, "1315", "", :enter_only)
+  control = each("Make that change and fly", "Hand over here", "Fly 1,380 m")
+  for way in [Way.mouse, Way.finger] { expect outcome(1, "1315", control, way) == expected }
+}
+
+test "a click on a buoy opens it, though the entry changes the sky's size" {
+  set_time_limit(120s)
+  tab = open_at_the_end()
+  (before, typed) = each(("0", "200"), ("200", "0"))
+  helpers.enter(tab, "Card 4 threshold", before)
+  _ = explore(tab, 4)
+  tab.type("Card 4 threshold", typed)
+  sky = tab.bounding_box(css("canvas"))
+  tab.point_at(css("canvas"), 28.0, sky.height - 22.0)
+  tab.pointer_down()
+  test_tabs.wait(1s)
+  tab.pointer_up()
+  test_tabs.wait(200ms)
+  expect tab.bounding_box(css("canvas")).height != sky.height
+  expect text_of(tab, ".debrief h2") == "Booster 9: In the sea"
+}
+
+test "a press that's dragged away only enters the threshold, and a double click chooses once" {
+  set_time_limit(120s)
+  tab = open_at_the_end()
+  _ = explore(tab, 1)
+  tab.type("Card 1 threshold", "1310")
+  tab.hover("Fly 1,380 m")
+  tab.pointer_down()
+  tab.point_at(css("canvas"), 10.0, 100.0)
+  tab.pointer_up()
+  test_tabs.wait(1s)
+  expect tab.value("Card 1 threshold") == "1310" and tab.is_visible("Fly the new plan")
+
+  tab.type("Card 1 threshold", "1320")
+  tab.double_click("Fly 1,380 m")
+  test_tabs.wait(1s)
+  expect tab.value("Card 1 threshold") == "1380"
 }
