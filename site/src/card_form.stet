@@ -5,6 +5,7 @@ import widgets/toasts
 import ./colors
 import ./desk
 import ./finger { scroll_guard }
+import ./presses
 import ./replay
 import ./rules/cards { Aim, Card, Comparison, Condition }
 import ./rules/instruments { Gauge }
@@ -99,6 +100,7 @@ view Until(name: Str, condition: Condition, on.edit: Condition) {
       )
     }
 
+    presses.note_entry()
     on.edit(Condition { ..condition, threshold })
   }
 

@@ -43,8 +43,8 @@ test "a click on Last 5 s enters the threshold being typed, and then turns the s
 
 type Way = enter_only | enter_first | mouse | finger
 
-// Opens booster 1's debrief and a card's map, types that card's threshold, and presses a control
-// in the middle, or the sky on its last buoy. Returns all that's then shown and saved.
+// Opens booster 1's debrief and a card's map, types that card's threshold, and presses a control.
+// Returns all that's then shown and saved.
 fn outcome(card: Int, typed: Str, control: Str, way: Way) -> Text {
   tab = open_page()
   go_to_five_seconds(tab)
@@ -61,14 +61,15 @@ fn outcome(card: Int, typed: Str, control: Str, way: Way) -> Text {
   seen
 }
 
+// This goes by the page, since a test can't aim at a control that's disabled, as Undo is at first.
 fn press(tab: BrowserTab, control: Str, is_by_finger: Bool) {
   box = tab.bounding_box(control)
-  (x, y) = (box.width / 2.0, box.height / 2.0)
+  (x, y) = (box.x + box.width / 2.0, box.y + box.height / 2.0)
   if is_by_finger {
-    tab.finger_down(control, x, y)
+    tab.finger_down(css("main"), x, y)
     tab.finger_up()
   } else {
-    tab.point_at(control, x, y)
+    tab.point_at(css("main"), x, y)
     tab.pointer_down()
     test_tabs.wait(400ms)
     tab.pointer_up()
@@ -136,4 +137,17 @@ test "a press that's dragged away only enters the threshold, and a double click 
   tab.double_click("Fly 1,380 m")
   test_tabs.wait(1s)
   expect tab.value("Card 1 threshold") == "1380"
+}
+
+test "a swipe from a button, or an entry by the keys, leaves no click to come later" {
+  set_time_limit(120s)
+  tab = helpers.open_phone(375, 550)
+  tab.type("Card 1 threshold", "1310")
+  tab.finger_down("Remove card 2", 5.0, 5.0)
+  tab.finger_move("Remove card 2", 5.0, -45.0)
+  tab.finger_up()
+  tab.press("enter")
+  tab.press_in("Fly the new plan", "enter")
+  test_tabs.wait(1s)
+  expect tab.count(css(".phase")) == 4 and tab.is_visible("Fly it again")
 }

@@ -1,5 +1,6 @@
 // The canvas, and the loop that repaints it.
 import browser
+import ../presses
 import ../replay
 import ../rules/attempt { Attempt }
 import ./barge
@@ -14,6 +15,9 @@ const camera_lag = 140.0
 pub view Sky(shot: Shot) {
   var camera = Camera(Frame {}, 1.0, 1.0)
   var is_pointing = false
+
+  // Entering a threshold can resize the sky, so a press that does goes by where it began.
+  var pressed: Int? = none
   live target = frame_for(shot, replay.attempt, replay.tick)
 
   fn animate(canvas: HTMLCanvasElement) {
@@ -47,7 +51,8 @@ pub view Sky(shot: Shot) {
     on.pointermove={@is_pointing = booster_under(event) is not none}
     on.keydown.left={replay.select_next(-1)}
     on.keydown.right={replay.select_next(1)}
-    on.click={replay.select(booster_under(event))}
+    on.mousedown={@pressed = booster_under(event)}
+    on.click={replay.select(if presses.has_entered { @pressed } else { booster_under(event) })}
   ></canvas>
 }
 
