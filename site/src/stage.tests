@@ -1,5 +1,5 @@
-import test_tabs { wait }
-import ./helpers { open_page, text_of }
+import test_tabs { BrowserTab, css, wait }
+import ./helpers { enter, fly_to_the_end, open_page, open_phone, text_of }
 
 with test_tabs
 
@@ -29,4 +29,37 @@ test "playing from the end starts over" {
   tab.click("Skip to the end")
   tab.click("Play")
   expect text_of(tab, ".clock") == "0.0 s" and tab.is_visible("Pause")
+}
+
+// Both lines of the score, and all three buttons, are whole in the sky and clear of each other.
+fn expect_clear(tab: BrowserTab) {
+  sky = tab.bounding_box(css("canvas"))
+  boxes = tab.bounding_boxes(css(".scoreboard, .shots button"))
+  for box in boxes {
+    expect sky.x <= box.x and box.x + box.width <= sky.x + sky.width
+    expect sky.y <= box.y and box.y + box.height <= sky.y + sky.height
+  }
+
+  expect boxes.size == 4 and boxes.count(box => box.overlaps(boxes[0])) == 1
+  expect not tab.overflows_horizontally(css(".scoreboard, .scoreboard p, .shots"))
+}
+
+test "on a narrow phone, the camera's buttons are clear of the score" {
+  set_time_limit(120s)
+  (width, height) = each((360, 640), (320, 568))
+  tab = open_phone(width, height)
+  for (threshold, score) in [
+    ("1300", "11 of 20 landed | 9 lost, 0 in the air"),
+    ("2157", "20 of 20 landed | 0 lost, 0 in the air"),
+  ] {
+    enter(tab, "Card 1 threshold", threshold)
+    _ = fly_to_the_end(tab)
+    expect text_of(tab, ".scoreboard p") == score
+    expect_clear(tab)
+  }
+
+  for shot in ["Whole sky", "Deck", "Follow"] {
+    tab.tap(shot)
+    expect text_of(tab, ".shots [aria-pressed=true]") == shot
+  }
 }
