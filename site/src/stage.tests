@@ -63,3 +63,19 @@ test "on a narrow phone, the camera's buttons are clear of the score" {
     expect text_of(tab, ".shots [aria-pressed=true]") == shot
   }
 }
+
+test "at any width, the buttons are clear of the score, and don't move as it changes" {
+  set_time_limit(120s)
+  tab = if each(true, false) { open_phone(320, 568) } else { open_page() }
+  enter(tab, "Card 1 threshold", "2157")
+  tab.click(css(".fly"))
+  for width in List.filled_by(17, i => 320 + 8 * i) + [719, 720, 1183, 1184] {
+    tab.resize(width, 568)
+    tab.type("Flight time", "0")
+    expect_clear(tab)
+    buttons = tab.bounding_box(css(".shots"))
+    tab.click("Skip to the end")
+    expect_clear(tab)
+    expect tab.bounding_box(css(".shots")) == buttons
+  }
+}
