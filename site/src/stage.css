@@ -5,19 +5,29 @@
 .window :global(canvas:focus-visible) { outline: 3px solid #ffd23f; outline-offset: -3px }
 .window :global(.pointing) { cursor: pointer }
 
-.scoreboard {
+/* If there's no room for the score beside the buttons, it goes below them. */
+.overlay {
   position: absolute;
-  inset: 0.75rem auto auto 1rem;
+  inset: 0.75rem 0.75rem auto 1rem;
+  display: flex;
+  flex-wrap: wrap-reverse;
+  align-items: start;
+  gap: 0.125rem;
+  pointer-events: none;
+}
+
+/* It keeps the room for its widest count, so that it stays put as the boosters land. */
+.scoreboard {
+  min-width: 8.5rem;
   color: white;
   text-shadow: 0 0 4px var(--night), 0 0 10px var(--night);
   font-variant-numeric: tabular-nums;
-  pointer-events: none;
 }
 .scoreboard p { margin: 0 }
 .scoreboard strong { font-size: 2.25rem; line-height: 1.1 }
 .scoreboard.won .landed { color: var(--landed) }
 .others { font-size: 0.8125rem; opacity: 0.8 }
-.shots { position: absolute; inset: 0.875rem 0.75rem auto auto }
+.shots { margin: 0.125rem 0 0 auto; pointer-events: auto }
 
 .transport { display: flex; align-items: center; gap: 0.375rem; padding: 0.5rem 0.75rem }
 .transport input { flex: 1; min-width: 0 }

@@ -14,13 +14,15 @@ pub view Stage() {
   <section class="stage" id="stage" aria-label="Replay">
     <div class="window">
       <Sky shot={@shot}/>
-      <Scoreboard/>
-      <div class="segmented shots" role="group" aria-label="Camera">
-        for choice in Shot.all {
-          <button class="small" aria-pressed={choice == @shot} on.click={@shot = choice}>
-            {choice.label}
-          </button>
-        }
+      <div class="overlay">
+        <Scoreboard/>
+        <div class="segmented shots" role="group" aria-label="Camera">
+          for choice in Shot.all {
+            <button class="small" aria-pressed={choice == @shot} on.click={@shot = choice}>
+              {choice.label}
+            </button>
+          }
+        </div>
       </div>
     </div>
     <Transport/>
