@@ -1,6 +1,6 @@
 import test_tabs { BrowserTab, css }
 import ./helpers {
-  enter, first_draft_link, fly_to_the_end, go_to_five_seconds, open_page, saved_progress,
+  enter, first_draft_link, fly_the_plan, fly_to_the_end, open_debrief, open_page, saved_progress,
 }
 
 with test_tabs
@@ -65,7 +65,8 @@ fn make(tab: BrowserTab, change: Edit) {
       for button in ["Show me one", "Make that change and fly"] { tab.click(button) }
     }
     :hand_over => {
-      go_to_five_seconds(tab)
+      fly_the_plan(tab)
+      open_debrief(tab, 1, tick: 50)
       tab.click("Hand over here")
     }
     :map_row => for button in ["Explore card 1", "Fly 1,250 m"] { tab.click(button) }

@@ -1,5 +1,5 @@
 import test_tabs { BrowserTab, css, role }
-import ./helpers { first_draft_link, go_to_five_seconds, open_phone, text_of }
+import ./helpers { first_draft_link, fly_the_plan, open_debrief, open_phone, text_of }
 
 with test_tabs
 
@@ -21,15 +21,11 @@ fn swipe(tab: BrowserTab, control: Str, steps: [(F64, F64)]) -> F64 {
   (tab.bounding_box(control).y - start).abs()
 }
 
-fn open_debrief() -> BrowserTab {
-  tab = open_phone(375, 550)
-  go_to_five_seconds(tab)
-  tab
-}
-
 test "a scroll from a trace or a slider leaves the moment for Hand over here, and the plan" {
   set_time_limit(120s)
-  tab = open_debrief()
+  tab = open_phone(375, 550)
+  fly_the_plan(tab)
+  open_debrief(tab, 1, tick: 50)
   expect swipe(tab, each(drift, "Flight time", "Card 3 throttle"), [(0.0, 50.0)]) > 20.0
   expect text_of(tab, ".clock") == "5.0 s" and tab.value("Flight time") == "50"
   expect tab.value("Card 3 throttle") == "100" and tab.is_disabled("Undo")
@@ -39,7 +35,9 @@ test "a scroll from a trace or a slider leaves the moment for Hand over here, an
 
 test "a tap or a sideways drag still moves the replay, or changes a throttle" {
   set_time_limit(120s)
-  tab = open_debrief()
+  tab = open_phone(375, 550)
+  fly_the_plan(tab)
+  open_debrief(tab, 1, tick: 50)
   for (control, shown, tapped, dragged) in [
     (drift, ".clock", "6.6 s", "11.5 s"),
     ("Flight time", ".clock", "6.9 s", "37.0 s"),
@@ -81,7 +79,8 @@ test "no scroll changes anything, wherever it starts and however it wanders" {
   // The plan is still a shared one, and there's something to undo and to redo.
   for button in ["Dismiss", "Reset", "Undo"] { tab.click(button) }
 
-  go_to_five_seconds(tab)
+  fly_the_plan(tab)
+  open_debrief(tab, 1, tick: 50)
   _ = helpers.explore(tab, 1)
   before = all_of_it(tab)
   steps: List<(F64, F64)> =
@@ -95,7 +94,9 @@ test "no scroll changes anything, wherever it starts and however it wanders" {
 
 test "a scroll doesn't pause the replay, and the keys work on a slider afterward" {
   set_time_limit(120s)
-  tab = open_debrief()
+  tab = open_phone(375, 550)
+  fly_the_plan(tab)
+  open_debrief(tab, 1, tick: 50)
   tab.click("Play")
   for control in [drift, "Card 3 throttle", "Flight time"] {
     expect swipe(tab, control, [(0.0, 50.0)]) > 20.0 and tab.is_visible("Pause")
@@ -108,7 +109,9 @@ test "a scroll doesn't pause the replay, and the keys work on a slider afterward
 // A test's swipe doesn't glide on, so the wheel stands in for that.
 test "a finger that stops the page as it glides isn't a tap" {
   set_time_limit(120s)
-  tab = open_debrief()
+  tab = open_phone(375, 550)
+  fly_the_plan(tab)
+  open_debrief(tab, 1, tick: 50)
   control = each(drift, "Card 3 throttle")
   tab.finger_down(control, 50.0, 10.0)
   tab.scroll_by(control, 0.0, 8.0)

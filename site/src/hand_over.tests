@@ -1,14 +1,9 @@
 import test_tabs { BrowserTab, css, role }
-import ./helpers { my_best, open_page, present_row, text_of }
+import ./helpers { my_best, open_debrief, open_page, present_row, text_of }
 
 with test_tabs
 
 const button = "Hand over here"
-
-fn open_booster(tab: BrowserTab, number: Int) {
-  tab.click("Skip to the end")
-  tab.click(css("[aria-label^='Booster {number}:']"))
-}
 
 // Goes to a tick, and returns the line.
 fn line_at(tab: BrowserTab, tick: Int) -> Text {
@@ -38,7 +33,7 @@ fn best_at_the_end(tab: BrowserTab) -> Text {
 test "it sets the threshold, flies the plan and comes back to the same booster and moment" {
   set_time_limit(120s)
   tab = open_page()
-  open_booster(tab, 1)
+  open_debrief(tab, 1)
   expect line_at(tab, 50) == "Card 1 will hand over at 5.0 s, with altitude ≤ 2,157 m."
   expect readouts(tab)[0] == "2,156.5 m"
 
@@ -53,7 +48,7 @@ test "it sets the threshold, flies the plan and comes back to the same booster a
 
   tab.click("Undo")
   expect thresholds(tab) == "1300 660 15 0" and tab.is_disabled("Undo")
-  open_booster(tab, 1)
+  open_debrief(tab, 1)
   expect line_at(tab, 50) == "The plan in the editor isn't the one that was flown. Fly it first."
 }
 
@@ -75,7 +70,7 @@ test "it goes by the selected booster, even one that landed, and an open map fol
 
 test "at the tick of a handover it's for the new card, which is then passed over" {
   tab = open_page()
-  open_booster(tab, 1)
+  open_debrief(tab, 1)
   expect line_at(tab, 100) == "Card 1 will hand over at 10.0 s, with altitude ≤ 1,310 m."
   expect line_at(tab, 101) == "Card 2 will hand over at 10.1 s, with altitude ≤ 1,293 m."
   tab.click(button)
@@ -94,7 +89,7 @@ test "at least rounds down, and the edit makes a shared plan one's own" {
       + "~burn.100.barge.fall_speed.at_most.15~descend.4.barge.altitude.at_most.0"
   )
 
-  open_booster(tab, 1)
+  open_debrief(tab, 1)
   expect line_at(tab, 90) == "Card 1 will hand over at 9.0 s, with drift ≥ 86 m/s."
   expect readouts(tab)[4] == "86.0 m/s"
   expect line_at(tab, 100) == "Card 1 will hand over at 10.0 s, with drift ≥ 91 m/s."
@@ -110,7 +105,7 @@ test "at most rounds a negative reading up, toward zero" {
       + "~descend.3.barge.altitude.at_most.0"
   )
 
-  open_booster(tab, 4)
+  open_debrief(tab, 4)
   expect line_at(tab, 157) == "Card 1 will hand over at 15.7 s, with braking room ≤ -13 m."
   expect readouts(tab)[2] == "-13.8 m"
   tab.click(button)
@@ -120,7 +115,7 @@ test "at most rounds a negative reading up, toward zero" {
 
 test "it's disabled once the booster is down or out of cards, and while the replay plays" {
   tab = open_page("/#first_light~coast.0.upright.altitude.at_most.1300")
-  open_booster(tab, 1)
+  open_debrief(tab, 1)
   expect line_at(tab, 177) == "This booster is down. Go to an earlier moment."
   for tick in [176, 101] {
     expect line_at(tab, tick) == "This booster's cards have run out. Go to an earlier moment."
@@ -133,7 +128,7 @@ test "it's disabled once the booster is down or out of cards, and while the repl
 
 test "it's disabled where the card would hand over sooner, or the threshold is out of range" {
   tab = open_page("/#first_light~burn.100.upright.fall_speed.at_least.300")
-  open_booster(tab, 1)
+  open_debrief(tab, 1)
   expect line_at(tab, 50).starts_with("Card 1 would hand over sooner, at 0.0 s, with fall speed ≥ ")
   expect line_at(tab, 150) == "Card 1's threshold would be outside its range, -100 to 300 m/s."
 }
@@ -142,7 +137,7 @@ test "it changes the right card after the cards have been rearranged" {
   tab = open_page()
   for control in ["Remove card 1", "Fly the new plan"] { tab.click(control) }
 
-  open_booster(tab, 1)
+  open_debrief(tab, 1)
   expect line_at(tab, 0).starts_with("Card 1 will hand over at 0.0 s, with altitude ≤ 3,00")
   tab.click(button)
   expect helpers.headings(tab) == "1. Lean | 2. Burn | 3. Descend"
@@ -152,7 +147,7 @@ test "it changes the right card after the cards have been rearranged" {
 // Booster 2 lands either way, so the verdict keeps its height and the button stays where it was.
 test "a double click or a held Enter doesn't go on to change the next card" {
   tab = open_page()
-  open_booster(tab, 2)
+  open_debrief(tab, 2)
   expect line_at(tab, 90).starts_with("Card 1 will ")
   if each(false, true) {
     tab.double_click(button)
@@ -171,7 +166,7 @@ test "a double click or a held Enter doesn't go on to change the next card" {
 
 test "a double click keeps the moment, though a shorter verdict moves the traces up" {
   tab = open_page()
-  open_booster(tab, 1)
+  open_debrief(tab, 1)
   _ = line_at(tab, 50)
   box = tab.bounding_box(button)
   tab.point_at(button, box.width - 5.0, box.height - 5.0)
@@ -182,7 +177,7 @@ test "a double click keeps the moment, though a shorter verdict moves the traces
 
 test "it works by keyboard, and so do the keys once it has disabled itself" {
   tab = open_page("/#first_light~coast.0.upright.altitude.at_most.1300")
-  open_booster(tab, 1)
+  open_debrief(tab, 1)
   _ = line_at(tab, 49)
   tab.press_in("Flight time", "right")
   tab.press_in("Last 5 s", "shift+tab")
@@ -197,7 +192,7 @@ test "it works by keyboard, and so do the keys once it has disabled itself" {
 
 test "with Last 5 s on, it's for the moment that was dragged to, and the switch stays on" {
   tab = open_page("/#first_light~coast.0.upright.altitude.at_most.0")
-  open_booster(tab, 1)
+  open_debrief(tab, 1)
   tab.click("Last 5 s")
   tab.point_at(role(:img, "Trace of altitude"), 120.0, 10.0)
   tab.pointer_down()
@@ -215,7 +210,7 @@ test "on a phone, a tap leaves the button in view, and doesn't scroll back to th
   tab.add_touch_screen()
   tab.resize(340, 560)
   tab.visit("/")
-  open_booster(tab, 1)
+  open_debrief(tab, 1)
   _ = line_at(tab, 50)
   tab.tap("Last 5 s")
   tab.tap(button)
@@ -232,7 +227,7 @@ test "the traces stay still, whatever the line says" {
   )
 
   tab.resize(each(320, 390, 740, 1440), 700)
-  open_booster(tab, 1)
+  open_debrief(tab, 1)
   strip = role(:img, "Trace of altitude")
   tab.click("Play")
   tab.point_at(strip, 0.0, 10.0)

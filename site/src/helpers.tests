@@ -35,9 +35,12 @@ pub fn enter(tab: BrowserTab, field: Str, text: Str) {
   tab.press("enter")
 }
 
-// Flies the plan as it now stands, and returns how many boosters landed.
+// Flies the plan as it now stands.
+pub fn fly_the_plan(tab: BrowserTab) { tab.click(css(".fly")) }
+
+// Returns how many boosters landed.
 pub fn fly_to_the_end(tab: BrowserTab) -> Text {
-  tab.click(css(".fly"))
+  fly_the_plan(tab)
   tab.click("Skip to the end")
   text_of(tab, ".scoreboard strong")
 }
@@ -50,11 +53,11 @@ pub fn open_at_the_end() -> BrowserTab {
   tab
 }
 
-// Flies the plan, and opens booster 1's debrief at 5.0 s.
-pub fn go_to_five_seconds(tab: BrowserTab) {
-  _ = fly_to_the_end(tab)
-  tab.click(css("[aria-label^='Booster 1:']"))
-  tab.type("Flight time", "50")
+// Skips to the end of the replay and selects a booster. With a `tick`, it then goes back to that.
+pub fn open_debrief(tab: BrowserTab, booster: Int, tick: Int? = none) {
+  tab.click("Skip to the end")
+  tab.click(css("[aria-label^='Booster {booster}:']"))
+  if tick is some(moment) { tab.type("Flight time", "{moment}") }
 }
 
 pub fn my_best(tab: BrowserTab) -> Text {

@@ -1,5 +1,7 @@
 import test_tabs { BrowserTab, css }
-import ./helpers { explore, go_to_five_seconds, my_best, open_at_the_end, open_page, text_of }
+import ./helpers {
+  explore, fly_the_plan, my_best, open_at_the_end, open_debrief, open_page, text_of,
+}
 
 with test_tabs
 
@@ -47,7 +49,8 @@ type Way = enter_only | enter_first | mouse | finger
 // Returns all that's then shown and saved.
 fn outcome(card: Int, typed: Str, control: Str, way: Way) -> Text {
   tab = open_page()
-  go_to_five_seconds(tab)
+  fly_the_plan(tab)
+  open_debrief(tab, 1, tick: 50)
   _ = explore(tab, card)
   tab.type("Card {card} threshold", typed)
   if way is :enter_only | :enter_first { tab.press("enter") }

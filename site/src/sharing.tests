@@ -1,7 +1,7 @@
 import test_tabs { BrowserTab, css }
 import ./helpers {
-  enter, first_draft_link, fly_to_the_end, go_to_five_seconds, headings, open_mission, open_page,
-  saved_progress, text_of,
+  enter, first_draft_link, fly_the_plan, fly_to_the_end, headings, open_debrief, open_mission,
+  open_page, saved_progress, text_of,
 }
 
 with test_tabs
@@ -79,7 +79,8 @@ test "a person's own plan is kept though Hand over here makes a shared one match
   tab = open_page()
   for is_shared in [false, true] {
     if is_shared { tab.visit(first_draft_link) }
-    go_to_five_seconds(tab)
+    fly_the_plan(tab)
+    open_debrief(tab, 1, tick: 50)
     tab.click("Hand over here")
     expect tab.value("Card 1 threshold") == "2157"
   }
@@ -268,7 +269,7 @@ test "a flight counts however a person comes back to a plan that they've made th
     for button in ["Reset", "Undo"] { tab.click(button) }
   }
 
-  if how != :linked_again { tab.click(css(".fly")) }
+  if how != :linked_again { fly_the_plan(tab) }
   expect has_no_best(tab)
   tab.click("Skip to the end")
   expect storm_score(tab) == "20/20"

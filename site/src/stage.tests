@@ -1,5 +1,5 @@
 import test_tabs { BrowserTab, css, wait }
-import ./helpers { enter, fly_to_the_end, open_page, open_phone, text_of }
+import ./helpers { enter, fly_the_plan, fly_to_the_end, open_page, open_phone, text_of }
 
 with test_tabs
 
@@ -68,7 +68,7 @@ test "at any width, the buttons are clear of the score, and don't move as it cha
   set_time_limit(120s)
   tab = if each(true, false) { open_phone(320, 568) } else { open_page() }
   enter(tab, "Card 1 threshold", "2157")
-  tab.click(css(".fly"))
+  fly_the_plan(tab)
   for width in List.filled_by(17, i => 320 + 8 * i) + [719, 720, 1183, 1184] {
     tab.resize(width, 568)
     tab.type("Flight time", "0")

@@ -1,18 +1,13 @@
 // Booster 9 starts with 5,600 kg and splashes at 20.2 s with 3,500 kg. At 300 kg a second, its burn
 // must have begun at 13.2 s. The strips run on to 26.6 s, when its rerun lands.
 import test_tabs { BrowserTab, css, role }
-import ./helpers { open_at_the_end, open_page, text_of }
+import ./helpers { open_debrief, open_page, text_of }
 
 with test_tabs
 
-fn open_booster_9() -> BrowserTab {
-  tab = open_at_the_end()
-  tab.click("Booster 9: In the sea")
-  tab
-}
-
 test "the readouts of a booster that's down are those of its touchdown" {
-  tab = open_booster_9()
+  tab = open_page()
+  open_debrief(tab, 9)
   readouts = tab.texts(css(".traces strong"))
   expect readouts[..2] == ["0.0 m", "19.5 m/s"]
   expect readouts[3..] == ["184.4 m", "61.9 m/s", "15.0°", "3,500.0 kg", "0%"]
@@ -25,7 +20,8 @@ fn scale_of(tab: BrowserTab, label: Str) -> Text {
 }
 
 test "each strip's top and bottom are labeled" {
-  tab = open_booster_9()
+  tab = open_page()
+  open_debrief(tab, 9)
   expect tab.count(css(".scale span")) == 16
   expect scale_of(tab, "fuel") == "5,600.0 kg | 0.0 kg"
   expect scale_of(tab, "tilt") == "20.0° | 0.0°" and scale_of(tab, "throttle") == "100% | 0%"
@@ -33,7 +29,8 @@ test "each strip's top and bottom are labeled" {
 }
 
 test "the fuel's trace is level until the handover's dot, and falls from there" {
-  tab = open_booster_9()
+  tab = open_page()
+  open_debrief(tab, 9)
   burn = tab.attribute(css("[aria-label='Trace of fuel'] [stroke='#ffa63d']"), "points") else ""
 
   // 13.2 s of 26.6 is 119.1 of 240 across, and 3,500 kg of 5,600 is 20 of 32 up from 36.
@@ -43,7 +40,8 @@ test "the fuel's trace is level until the handover's dot, and falls from there" 
 }
 
 test "the red band ends at the late handover, and the dashed distance comes down to the deck" {
-  tab = open_booster_9()
+  tab = open_page()
+  open_debrief(tab, 9)
   strip = "[aria-label='Trace of distance']"
   band_end =
     number_at(tab, "{strip} .mistiming", "x") + number_at(tab, "{strip} .mistiming", "width")
@@ -59,7 +57,8 @@ fn number_at(tab: BrowserTab, selector: Str, attribute: Str) -> F64 {
 }
 
 test "dragging along a trace replays the flight, until the pointer is let go" {
-  tab = open_booster_9()
+  tab = open_page()
+  open_debrief(tab, 9)
   strip = role(:img, "Trace of fuel")
   tab.point_at(strip, 5.0, 10.0)
   tab.pointer_down()
@@ -70,15 +69,10 @@ test "dragging along a trace replays the flight, until the pointer is let go" {
   expect tab.texts(css(".traces strong"))[6..] == ["5,000.0 kg", "100%"]
 }
 
-fn open_ending(booster: Str) -> BrowserTab {
-  tab = open_at_the_end()
-  for control in [booster, "Last 5 s"] { tab.click(control) }
-
-  tab
-}
-
 test "Last 5 s shows the end of the flight, and dragging goes by it" {
-  tab = open_ending("Booster 1: In the sea")
+  tab = open_page()
+  open_debrief(tab, 1)
+  tab.click("Last 5 s")
   expect text_of(tab, ".axis span") == "23.2 s | drag to replay | 28.2 s"
   strip = role(:img, "Trace of drift")
   tab.point_at(strip, 120.0, 10.0)
@@ -102,7 +96,9 @@ fn number_in(label: Str) -> F64 {
 }
 
 test "the four limits are in view, where the scale puts them, whether or not they were met" {
-  tab = open_ending(each("Booster 1: In the sea", "Booster 20: Landed"))
+  tab = open_page()
+  open_debrief(tab, each(1, 20))
+  tab.click("Last 5 s")
   expect text_of(tab, ".traces text") == "5 m/s | 25 m | 3 m/s | 5°"
   for (label, limit) in [("distance", 25.0), ("fall speed", 5.0), ("drift", 3.0), ("tilt", 5.0)] {
     (top, bottom) = scale_of(tab, label).cut_text(" | ")
@@ -113,7 +109,9 @@ test "the four limits are in view, where the scale puts them, whether or not the
 }
 
 test "the last meters fill the strip, and the switch stays on for the next booster" {
-  tab = open_ending("Booster 1: In the sea")
+  tab = open_page()
+  open_debrief(tab, 1)
+  tab.click("Last 5 s")
   descent = tab.attribute(css("[aria-label='Trace of altitude'] [stroke='#f58ad8']"), "points")
   expect descent is some(points) and points.starts_with("0,4 ") and points.ends_with(" 240,36")
   for button in ["Back to the fleet", "Booster 9: In the sea"] { tab.click(button) }

@@ -1,12 +1,7 @@
 import test_tabs { BrowserTab, css }
-import ./helpers { enter, fly_to_the_end, open_at_the_end, open_page, text_of }
+import ./helpers { enter, fly_the_plan, open_at_the_end, open_debrief, open_page, text_of }
 
 with test_tabs
-
-fn fly_and_debrief(tab: BrowserTab) {
-  _ = fly_to_the_end(tab)
-  tab.click(css("[aria-label^='Booster 3:']"))
-}
 
 test "a splash names its handover, and the change that's offered scores what it said" {
   tab = open_at_the_end()
@@ -38,7 +33,8 @@ test "the offer mends the right card after an earlier one has been removed" {
   tab = open_page()
   tab.click("Remove card 1")
   enter(tab, "Card 3 threshold", "200")
-  fly_and_debrief(tab)
+  fly_the_plan(tab)
+  open_debrief(tab, 3)
   expect text_of(tab, ".blamed h3") == "3. Descend"
   tab.click("Make that change and fly")
   tab.click("Skip to the end")
@@ -55,7 +51,8 @@ test "a landing blames nothing" {
 test "lighting too high is called early, and the empty tank is mentioned" {
   tab = open_page()
   enter(tab, "Card 2 threshold", "1200")
-  fly_and_debrief(tab)
+  fly_the_plan(tab)
+  open_debrief(tab, 3)
   expect text_of(tab, ".blamed h3, .mistimed") == "2. Lean | handed over too early"
   expect text_of(tab, ".incident").starts_with("The tank ran dry ")
 }
@@ -64,7 +61,8 @@ test "a plan that no threshold can mend gets advice instead" {
   tab = open_page()
   for _ in 0..4 { tab.click("Remove card 1") }
 
-  fly_and_debrief(tab)
+  fly_the_plan(tab)
+  open_debrief(tab, 3)
   expect text_of(tab, ".verdict h3") == "No one handover was found to blame"
   expect text_of(tab, ".incident").starts_with("The cards ran out ")
     and tab.count(css(".advice")) == 1
@@ -75,7 +73,8 @@ test "a Burn far down the plan that runs too long is named, and the offer mends 
   glide = "~coast.0.upright.altitude.at_most.2400~lean.20.barge.altitude.at_most.670"
   landing = "~burn.100.barge.fall_speed.at_most.-100~descend.4.barge.altitude.at_most.0"
   tab = open_page("/#first_light{passed_over}{glide}{landing}")
-  fly_and_debrief(tab)
+  fly_the_plan(tab)
+  open_debrief(tab, 3)
 
   // Going from a climb of 10 m/s to one of 100 m/s takes 4.5 s at 20 m/s².
   expect text_of(tab, ".verdict h3") == "Card 6 handed over 4.5 s too late"
@@ -88,8 +87,7 @@ test "a Burn far down the plan that runs too long is named, and the offer mends 
 test "a change that doesn't save the booster says so, and comes with advice" {
   tab = open_page()
   helpers.open_mission(tab, 5)
-  tab.click("Skip to the end")
-  tab.click(css("[aria-label^='Booster 4:']"))
+  open_debrief(tab, 4)
   expect text_of(tab, ".remedy")
     == "With fall speed ≤ -5 m/s, this booster gets nearer the limits but is still lost, and the fleet scores 0 of 20."
   expect text_of(tab, ".advice").starts_with("It needs more steering.")
