@@ -1,5 +1,7 @@
 import test_tabs { BrowserTab, css, role }
-import ./helpers { my_best, open_debrief, open_page, present_row, text_of }
+import ./helpers {
+  Spot, click_at, my_best, open_debrief, open_page, open_phone, present_row, text_of,
+}
 
 with test_tabs
 
@@ -194,9 +196,7 @@ test "with Last 5 s on, it's for the moment that was dragged to, and the switch 
   tab = open_page("/#first_light~coast.0.upright.altitude.at_most.0")
   open_debrief(tab, 1)
   tab.click("Last 5 s")
-  tab.point_at(role(:img, "Trace of altitude"), 120.0, 10.0)
-  tab.pointer_down()
-  tab.pointer_up()
+  click_at(tab, Spot { target: role(:img, "Trace of altitude"), x: 120.0, y: 10.0 })
   expect line(tab).starts_with("Card 1 will hand over at 15.2 s, ")
   tab.click(button)
   expect tab.is_checked("Last 5 s") and text_of(tab, ".now") == "at 15.2 s"
@@ -205,11 +205,7 @@ test "with Last 5 s on, it's for the moment that was dragged to, and the switch 
 
 test "on a phone, a tap leaves the button in view, and doesn't scroll back to the sky" {
   set_time_limit(120s)
-  tab = test_tabs.open_blank_tab()
-  tab.set_frame_rate(5)
-  tab.add_touch_screen()
-  tab.resize(340, 560)
-  tab.visit("/")
+  tab = open_phone(340, 560)
   open_debrief(tab, 1)
   _ = line_at(tab, 50)
   tab.tap("Last 5 s")

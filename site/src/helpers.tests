@@ -60,6 +60,32 @@ pub fn open_debrief(tab: BrowserTab, booster: Int, tick: Int? = none) {
   if tick is some(moment) { tab.type("Flight time", "{moment}") }
 }
 
+// A point of a target, as `point_at` takes one.
+pub data Spot { target: Text, x: F64, y: F64 }
+
+// This goes by the page, since a test can't aim at a control that's disabled, as Undo is at first.
+pub fn middle_of(tab: BrowserTab, control: Str) -> Spot {
+  box = tab.bounding_box(control)
+  Spot { target: css("main"), x: box.x + box.width / 2.0, y: box.y + box.height / 2.0 }
+}
+
+// A person's click, which lets go where it pressed, whatever has moved while it was held.
+pub fn click_at(tab: BrowserTab, spot: Spot, hold: Duration = 0ms) {
+  tab.point_at(spot.target, spot.x, spot.y)
+  tab.pointer_down()
+  test_tabs.wait(hold)
+  tab.pointer_up()
+
+  // If the control has moved, the page sends its click a moment later.
+  if hold > 0ms { test_tabs.wait(200ms) }
+}
+
+pub fn tap_at(tab: BrowserTab, spot: Spot) {
+  tab.finger_down(spot.target, spot.x, spot.y)
+  tab.finger_up()
+  test_tabs.wait(200ms)
+}
+
 pub fn my_best(tab: BrowserTab) -> Text {
   text_of(tab, ".facts").cut_text("Your best is ").1 else ""
 }

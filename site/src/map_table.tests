@@ -1,7 +1,7 @@
 import test_tabs { BrowserTab, css }
 import ./helpers {
-  best_row, enter, explore, extent, fly_to_the_end, my_best, open_mission, open_page, present_row,
-  score_at, summary, text_of,
+  best_row, enter, explore, extent, fly_to_the_end, my_best, open_mission, open_page, open_phone,
+  present_row, score_at, summary, text_of,
 }
 
 with test_tabs
@@ -156,11 +156,7 @@ test "the keys go on working when Undo takes away the row that has the focus" {
 
 test "on a phone, the whole map comes into view, and a tap on a cell shows its debrief" {
   set_time_limit(120s)
-  tab = test_tabs.open_blank_tab()
-  tab.set_frame_rate(5)
-  tab.add_touch_screen()
-  tab.resize(each(340, 390), 800)
-  tab.visit("/")
+  tab = open_phone(each(340, 390), 800)
   tab.tap("Explore card 1")
   test_tabs.wait(1s)
   map = tab.bounding_box(css(".map"))

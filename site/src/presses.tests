@@ -1,18 +1,10 @@
 import test_tabs { BrowserTab, css }
 import ./helpers {
-  explore, fly_the_plan, my_best, open_at_the_end, open_debrief, open_page, text_of,
+  Spot, click_at, enter, explore, fly_the_plan, middle_of, my_best, open_at_the_end, open_debrief,
+  open_page, open_phone, summary, tap_at, text_of,
 }
 
 with test_tabs
-
-// A person's click, which lets go where it pressed, whatever has moved meanwhile.
-fn click_slowly(tab: BrowserTab, control: Str) {
-  tab.hover(control)
-  tab.pointer_down()
-  test_tabs.wait(200ms)
-  tab.pointer_up()
-  test_tabs.wait(200ms)
-}
 
 test "a click on a map's row or cell enters the threshold being typed, and then flies the row" {
   set_time_limit(120s)
@@ -20,10 +12,8 @@ test "a click on a map's row or cell enters the threshold being typed, and then 
   _ = explore(tab, 1)
   tab.type("Card 1 threshold", "1310")
   is_cell = each(false, true)
-  click_slowly(
-    tab,
-    if is_cell { css("[aria-label^='1,380 m, booster 15:']") } else { "Fly 1,380 m" },
-  )
+  control = if is_cell { css("[aria-label^='1,380 m, booster 15:']") } else { "Fly 1,380 m" }
+  click_at(tab, middle_of(tab, control), hold: 200ms)
   expect tab.value("Card 1 threshold") == "1380" and tab.is_visible("Pause")
   expect text_of(tab, ".debrief h2").starts_with("Booster 15: ") == is_cell
   tab.click("Skip to the end")
@@ -39,7 +29,7 @@ test "a click on Last 5 s enters the threshold being typed, and then turns the s
   tab = open_at_the_end()
   tab.click("Booster 1: In the sea")
   tab.type("Card 1 threshold", "1310")
-  click_slowly(tab, "Last 5 s")
+  click_at(tab, middle_of(tab, "Last 5 s"), hold: 200ms)
   expect tab.is_checked("Last 5 s") and tab.value("Card 1 threshold") == "1310"
 }
 
@@ -55,30 +45,18 @@ fn outcome(card: Int, typed: Str, control: Str, way: Way) -> Text {
   tab.type("Card {card} threshold", typed)
   if way is :enter_only | :enter_first { tab.press("enter") }
   test_tabs.wait(400ms)
-  if way != :enter_only { press(tab, control, way == :finger) }
+  match way {
+    :enter_only => {}
+    :enter_first | :mouse => click_at(tab, middle_of(tab, control), hold: 400ms)
+    :finger => tap_at(tab, middle_of(tab, control))
+  }
+
   tab.click("Skip to the end")
-  _ = helpers.summary(tab)
+  _ = summary(tab)
   seen = tab.screen() + (tab.stored(:local, "logbook") else "")
   tab.store(:local, "logbook", none)
   tab.close()
   seen
-}
-
-// This goes by the page, since a test can't aim at a control that's disabled, as Undo is at first.
-fn press(tab: BrowserTab, control: Str, is_by_finger: Bool) {
-  box = tab.bounding_box(control)
-  (x, y) = (box.x + box.width / 2.0, box.y + box.height / 2.0)
-  if is_by_finger {
-    tab.finger_down(css("main"), x, y)
-    tab.finger_up()
-  } else {
-    tab.point_at(css("main"), x, y)
-    tab.pointer_down()
-    test_tabs.wait(400ms)
-    tab.pointer_up()
-  }
-
-  test_tabs.wait(200ms)
 }
 
 // Card 1's entry moves the map's rows and the debrief. Card 4's makes the map taller, which moves
@@ -111,15 +89,11 @@ test "a click on a buoy opens it, though the entry changes the sky's size" {
   set_time_limit(120s)
   tab = open_at_the_end()
   (before, typed) = each(("0", "200"), ("200", "0"))
-  helpers.enter(tab, "Card 4 threshold", before)
+  enter(tab, "Card 4 threshold", before)
   _ = explore(tab, 4)
   tab.type("Card 4 threshold", typed)
   sky = tab.bounding_box(css("canvas"))
-  tab.point_at(css("canvas"), 28.0, sky.height - 22.0)
-  tab.pointer_down()
-  test_tabs.wait(1s)
-  tab.pointer_up()
-  test_tabs.wait(200ms)
+  click_at(tab, Spot { target: css("canvas"), x: 28.0, y: sky.height - 22.0 }, hold: 1s)
   expect tab.bounding_box(css("canvas")).height != sky.height
   expect text_of(tab, ".debrief h2") == "Booster 9: In the sea"
 }
@@ -144,7 +118,7 @@ test "a press that's dragged away only enters the threshold, and a double click 
 
 test "a swipe from a button, or an entry by the keys, leaves no click to come later" {
   set_time_limit(120s)
-  tab = helpers.open_phone(375, 550)
+  tab = open_phone(375, 550)
   tab.type("Card 1 threshold", "1310")
   tab.finger_down("Remove card 2", 5.0, 5.0)
   tab.finger_move("Remove card 2", 5.0, -45.0)

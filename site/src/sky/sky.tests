@@ -2,7 +2,9 @@
 // (booster 9) to 148.5 m right of it (booster 6). With their margins, that makes 1.608 pixels to
 // the meter, and puts the middle of the deck at 388.
 import test_tabs { BrowserTab, css, wait }
-import ../helpers { enter, fly_to_the_end, open_at_the_end, open_mission, open_page, text_of }
+import ../helpers {
+  Spot, click_at, enter, fly_to_the_end, open_at_the_end, open_mission, open_page, text_of,
+}
 
 with test_tabs
 
@@ -13,21 +15,19 @@ fn color_at(tab: BrowserTab, x: F64, above_deck: F64) -> (Int, Int, Int) {
   (color.r, color.g, color.b)
 }
 
-fn click_at(tab: BrowserTab, x: F64, above_deck: F64) {
-  tab.point_at(css("canvas"), x, deck_y(tab) - above_deck)
-  tab.pointer_down()
-  tab.pointer_up()
+fn in_sky(tab: BrowserTab, x: F64, above_deck: F64) -> Spot {
+  Spot { target: css("canvas"), x, y: deck_y(tab) - above_deck }
 }
 
 test "a click on a splash or a buoy opens its debrief, and one on empty sky closes it" {
   tab = open_at_the_end()
-  click_at(tab, 627.0, -6.0)
+  click_at(tab, in_sky(tab, 627.0, -6.0))
   expect text_of(tab, ".debrief h2") == "Booster 6: In the sea"
-  click_at(tab, 28.0, -82.0)
+  click_at(tab, in_sky(tab, 28.0, -82.0))
   expect text_of(tab, ".debrief h2") == "Booster 9: In the sea"
   tab.press("right")
   expect text_of(tab, ".debrief h2") == "Booster 10: Landed"
-  click_at(tab, 100.0, 400.0)
+  click_at(tab, in_sky(tab, 100.0, 400.0))
   expect tab.count(css(".limits")) == 0
 }
 
@@ -42,35 +42,36 @@ fn open_splashes(threshold: Str, shot: Str, width: Int, height: Int) -> BrowserT
   tab
 }
 
-// What a click at a point of the page opens, from the fleet's view.
-fn opened_at(tab: BrowserTab, x: F64, y: F64) -> Text {
-  tab.press("escape")
+// Clicks each point of the window from the fleet's view, and expects the debrief that's named.
+fn expect_opened(tab: BrowserTab, clicks: [(F64, F64, Str)]) {
   sky = tab.bounding_box(css("canvas"))
-  tab.point_at(css("canvas"), x - sky.x, y - sky.y)
-  tab.pointer_down()
-  tab.pointer_up()
-  text_of(tab, ".debrief h2").cut(':').0
+  for (x, y, heading) in clicks {
+    tab.press("escape")
+    click_at(tab, Spot { target: css("canvas"), x: x - sky.x, y: y - sky.y })
+    expect text_of(tab, ".debrief h2").cut(':').0 == heading
+  }
 }
 
 test "in the Deck's close-up, a click anywhere in a splash's rings opens it" {
   set_time_limit(120s)
   tab = open_splashes("1400", "Deck", 1920, 950)
-  expect opened_at(tab, 1397.0, 833.0) == "Booster 1"
-  expect opened_at(tab, 1457.0, 833.0) == "Booster 1"
-  expect opened_at(tab, 1397.0, 349.0) == "First light"
+  expect_opened(tab, [
+    (1397.0, 833.0, "Booster 1"),
+    (1457.0, 833.0, "Booster 1"),
+    (1397.0, 349.0, "First light"),
+    // Only booster 18 came down further to the right, so this is the last buoy but one.
+    (1262.0, 882.0, "Booster 6"),
+  ])
 
-  // Only booster 18 came down further to the right, so this is the last buoy but one.
-  expect opened_at(tab, 1262.0, 882.0) == "Booster 6"
   tab.resize(1440, 900)
   wait(1s)
-  expect opened_at(tab, 1020.0, 770.0) == "Booster 1"
+  expect_opened(tab, [(1020.0, 770.0, "Booster 1")])
 }
 
 test "in a very large window, a click on a splash opens it with the first camera too" {
   set_time_limit(120s)
   tab = open_splashes("1600", "Follow", 2560, 1300)
-  expect opened_at(tab, 689.0, 1182.0) == "Booster 9"
-  expect opened_at(tab, 1825.0, 1182.0) == "Booster 18"
+  expect_opened(tab, [(689.0, 1182.0, "Booster 9"), (1825.0, 1182.0, "Booster 18")])
 }
 
 test "the buoys show the landings and the losses, in their order along the sea" {
@@ -128,10 +129,10 @@ test "a trail reaches its splash in the color of the card that was in control" {
   tab = open_at_the_end()
 
   // Booster 6 had got as far as the pink Descend, and booster 9 was still on the orange Burn.
-  click_at(tab, 627.0, -6.0)
+  click_at(tab, in_sky(tab, 627.0, -6.0))
   wait(400ms)
   expect color_at(tab, 617.0, 3.0) == (245, 138, 216)
-  click_at(tab, 92.0, -6.0)
+  click_at(tab, in_sky(tab, 92.0, -6.0))
   wait(400ms)
   expect color_at(tab, 82.0, 3.0) == (255, 166, 61)
 }
