@@ -1,7 +1,6 @@
-import test_tabs { BrowserTab, css }
-import ./helpers {
-  enter, first_draft_link, fly_the_plan, fly_to_the_end, open_debrief, open_page, saved_progress,
-}
+import test_tabs { BrowserTab }
+import ./edits { Edit, make }
+import ./helpers { enter, first_draft_link, open_page, saved_progress }
 
 with test_tabs
 
@@ -33,45 +32,20 @@ test "a slider that passes through a plan that was set aside keeps nothing more"
   expect tab.value("Card 3 throttle") == "90" and tab.is_disabled("Undo")
 }
 
-// Every control that changes a part of the plan.
-type Edit =
-  | slider
-  | threshold
-  | gauge
-  | comparison
-  | aim
-  | add
-  | remove
-  | move
-  | remedy
-  | hand_over
-  | map_row
-
-fn make(tab: BrowserTab, change: Edit) {
-  match change {
-    :slider => for throttle in ["90", "80"] { tab.type("Card 3 throttle", throttle) }
-    :threshold => enter(tab, "Card 1 threshold", "2400")
-    :gauge => tab.type("Card 1 gauge", "clock")
-    :comparison => tab.type("Card 1 comparison", "at_least")
-    :aim => tab.type("Card 3 aim", "straight up")
-    :add => tab.click("Add Coast")
-    :remove => tab.click("Remove card 2")
-    :move => {
-      tab.focus(css(".cards li:first-child > button"))
-      for key in ["space", "down", "space"] { tab.press(key) }
-    }
-    :remedy => {
-      _ = fly_to_the_end(tab)
-      for button in ["Show me one", "Make that change and fly"] { tab.click(button) }
-    }
-    :hand_over => {
-      fly_the_plan(tab)
-      open_debrief(tab, 1, tick: 50)
-      tab.click("Hand over here")
-    }
-    :map_row => for button in ["Explore card 1", "Fly 1,250 m"] { tab.click(button) }
-  }
-}
+// An edit in First light by every control that changes a part of the plan.
+const every_edit: List<Edit> = [
+  :slide("Card 3 throttle", ["90", "80"]),
+  :enter("Card 1 threshold", "2400"),
+  :choose("Card 1 gauge", "clock"),
+  :choose("Card 1 comparison", "at_least"),
+  :choose("Card 3 aim", "straight up"),
+  :click("Add Coast"),
+  :click("Remove card 2"),
+  :move_first_card,
+  :take_remedy,
+  :hand_over_at(50),
+  :fly_row(1, "1,250 m"),
+]
 
 // Makes an edit, undoes it and redoes it. Each has to be saved, and to set nothing aside.
 fn expect_ordinary(tab: BrowserTab, change: Edit) {
@@ -92,13 +66,13 @@ test "no ordinary edit sets a plan aside, and nor does its Undo or its Redo" {
 
   // The first draft isn't saved until it's changed, so there would be nothing to set aside.
   enter(tab, "Card 1 threshold", "1200")
-  expect_ordinary(tab, each(Edit.all))
+  expect_ordinary(tab, each(every_edit))
 }
 
 test "an edit from or to a plan that was once set aside is as ordinary as any other" {
   set_time_limit(120s)
   tab = open_page()
-  change = each(Edit.all)
+  change = each(every_edit)
   enter(tab, "Card 1 threshold", "1200")
   make(tab, change)
   tab.click("Reset")
@@ -121,7 +95,7 @@ fn expect_kept(tab: BrowserTab, link: Str, take_over: fn()) {
 test "a person's own plan is set aside by any edit that makes a shared one the same" {
   set_time_limit(120s)
   tab = open_page()
-  change = each(Edit.all)
+  change = each(every_edit)
   make(tab, change)
   expect_kept(tab, first_draft_link, () => make(tab, change))
 }

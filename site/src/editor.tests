@@ -1,5 +1,8 @@
-import test_tabs { BrowserTab }
-import ./helpers { enter, fly_to_the_end, headings, open_page, text_of }
+import test_tabs
+import ./edits { Edit, make }
+import ./helpers {
+  enter, fly_to_the_end, headings, move_first_card_down, open_mission, open_page, text_of,
+}
 
 with test_tabs
 
@@ -46,9 +49,7 @@ test "a threshold that's off the gauge is brought back onto it, and a blank one 
 
 test "cards can be moved with the keyboard" {
   tab = open_page()
-  tab.focus(test_tabs.css(".cards li:first-child > button"))
-  for key in ["space", "down", "space"] { tab.press(key) }
-
+  move_first_card_down(tab)
   expect headings(tab) == "1. Lean | 2. Coast | 3. Burn | 4. Descend"
   expect tab.value("Card 2 threshold") == "1300"
 }
@@ -88,29 +89,25 @@ test "Undo brings back a throttle that was flown, after the same slider is moved
   expect tab.value("Card 3 throttle") == "90"
 }
 
-type Edit = slider | threshold | gauge | aim | add | remove
-
-// The second turn's edit differs from the first's.
-fn make(tab: BrowserTab, change: Edit, turn: Size) {
-  match change {
-    :slider => tab.type("Card 1 angle", ["10", "5"][turn])
-    :threshold => enter(tab, "Card 1 threshold", ["700", "800"][turn])
-    :gauge => tab.type("Card 1 gauge", ["clock", "fuel"][turn])
-    :aim => tab.type("Card 2 aim", ["straight up", "against the drift"][turn])
-    :add => tab.click("Add Coast")
-    :remove => tab.click("Remove card {3 - turn}")
-  }
-}
+// For each kind of control in On fumes, an edit to make before a flight, and another for after it.
+const turns: List<(Edit, Edit)> = [
+  (:slide("Card 1 angle", ["10"]), :slide("Card 1 angle", ["5"])),
+  (:enter("Card 1 threshold", "700"), :enter("Card 1 threshold", "800")),
+  (:choose("Card 1 gauge", "clock"), :choose("Card 1 gauge", "fuel")),
+  (:choose("Card 2 aim", "straight up"), :choose("Card 2 aim", "against the drift")),
+  (:click("Add Coast"), :click("Add Coast")),
+  (:click("Remove card 3"), :click("Remove card 2")),
+]
 
 test "whichever edits come before and after a flight, one Undo goes back to what was flown" {
   set_time_limit(120s)
   tab = open_page()
-  helpers.open_mission(tab, 3)
-  before = each(Edit.all)
-  for after in Edit.all {
-    make(tab, before, 0)
+  open_mission(tab, 3)
+  (before, _) = each(turns)
+  for (_, after) in turns {
+    make(tab, before)
     tab.click("Fly the new plan")
-    make(tab, after, 1)
+    make(tab, after)
     expect tab.is_visible("Fly the new plan")
     tab.click("Undo")
     expect tab.is_visible("Fly it again")
@@ -132,7 +129,7 @@ test "Reset can be undone, even if it was pressed twice" {
 test "Undo can't bring one mission's plan into another" {
   tab = open_page()
   tab.click("Remove card 1")
-  helpers.open_mission(tab, 2)
+  open_mission(tab, 2)
   expect tab.is_disabled("Undo")
 }
 

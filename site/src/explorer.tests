@@ -1,7 +1,7 @@
 import test_tabs { BrowserTab, css }
 import ./helpers {
-  best_row, enter, explore, extent, open_mission, open_page, present_row, score_at, summary,
-  text_of,
+  best_row, enter, explore, extent, move_first_card_down, open_mission, open_page, present_row,
+  score_at, summary, text_of,
 }
 
 with test_tabs
@@ -10,11 +10,6 @@ with test_tabs
 fn subject(tab: BrowserTab) -> Text { text_of(tab, ".map h2") }
 
 fn step(tab: BrowserTab) -> Text { text_of(tab, ".map [aria-pressed=true]") }
-
-fn move_first_card_down(tab: BrowserTab) {
-  tab.focus(css(".cards li:first-child > button"))
-  for key in ["space", "down", "space"] { tab.press(key) }
-}
 
 test "the map follows its card as others go, and closes with its card or at a Reset" {
   set_time_limit(120s)

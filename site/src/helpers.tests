@@ -8,6 +8,10 @@ pub const first_draft_link = "/#156~first_light~coast.0.upright.altitude.at_most
   + "~lean.20.barge.altitude.at_most.660~burn.100.barge.fall_speed.at_most.15"
   + "~descend.4.barge.altitude.at_most.0"
 
+// A friend's plan that wins Night storm.
+pub const storm_link = "/#night_storm~lean.25.barge.braking_room.at_most.0"
+  + "~burn.100.barge.fall_speed.at_most.10~descend.4.against_drift.altitude.at_most.0"
+
 // Few frames keep the tests quick.
 pub fn open_page(address: Str = "/") -> BrowserTab {
   tab = open_blank_tab()
@@ -33,6 +37,12 @@ pub fn headings(tab: BrowserTab) -> Text { text_of(tab, ".phase h3") }
 pub fn enter(tab: BrowserTab, field: Str, text: Str) {
   tab.type(field, text)
   tab.press("enter")
+}
+
+// It uses the keyboard.
+pub fn move_first_card_down(tab: BrowserTab) {
+  tab.focus(css(".cards li:first-child > button"))
+  for key in ["space", "down", "space"] { tab.press(key) }
 }
 
 // Flies the plan as it now stands.

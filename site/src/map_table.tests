@@ -1,7 +1,7 @@
 import test_tabs { BrowserTab, css }
 import ./helpers {
   best_row, enter, explore, extent, fly_to_the_end, my_best, open_mission, open_page, open_phone,
-  present_row, score_at, summary, text_of,
+  present_row, score_at, storm_link, summary, text_of,
 }
 
 with test_tabs
@@ -38,12 +38,9 @@ test "the map is of a plan that hasn't been flown, and choosing a cell opens its
   expect text_of(tab, ".debrief h2") == "Booster 4: Too fast" and tab.is_visible("Pause")
 }
 
-const storm = "/#night_storm~lean.25.barge.braking_room.at_most.0"
-  + "~burn.100.barge.fall_speed.at_most.10~descend.4.against_drift.altitude.at_most.0"
-
 test "a shared plan stays someone else's until a new value is chosen" {
   set_time_limit(120s)
-  tab = open_page(storm)
+  tab = open_page(storm_link)
   expect explore(tab, 2) == "All twenty land at every value tried from 0 to 14 m/s."
   expect extent(tab) == "21 from 0 m/s to 20 m/s"
   for button in ["Fly 10 m/s", "Skip to the end"] { tab.click(button) }
@@ -95,7 +92,7 @@ fn state_of(tab: BrowserTab) -> Text {
 
 test "looking changes nothing, in one's own plan or a shared one" {
   set_time_limit(120s)
-  tab = open_page(storm)
+  tab = open_page(storm_link)
   is_own = each(false, true)
   if is_own {
     enter(tab, "Card 1 threshold", "5")

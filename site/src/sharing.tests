@@ -1,7 +1,7 @@
-import test_tabs { BrowserTab, css }
+import test_tabs { BrowserTab }
 import ./helpers {
-  enter, first_draft_link, fly_the_plan, fly_to_the_end, headings, open_debrief, open_mission,
-  open_page, saved_progress, text_of,
+  enter, first_draft_link, fly_the_plan, fly_to_the_end, headings, move_first_card_down,
+  open_debrief, open_mission, open_page, saved_progress, storm_link, text_of,
 }
 
 with test_tabs
@@ -152,10 +152,6 @@ test "a copied link opens as its plan, and every shorter start of it changes not
   expect not tab.is_visible(refusal)
 }
 
-// A friend's winning plan.
-const storm = "/#night_storm~lean.25.barge.braking_room.at_most.0"
-  + "~burn.100.barge.fall_speed.at_most.10~descend.4.against_drift.altitude.at_most.0"
-
 fn storm_score(tab: BrowserTab) -> Text { text_of(tab, "[role=tab]:nth-child(5) small") }
 
 fn has_no_best(tab: BrowserTab) -> Bool {
@@ -167,7 +163,7 @@ test "a shared plan is flown and tallied, but sets no best" {
   is_still = each(false, true)
   tab.set_frame_rate(5)
   tab.set_reduced_motion(is_still)
-  tab.visit(storm)
+  tab.visit(storm_link)
   if not is_still { tab.click("Skip to the end") }
   expect text_of(tab, ".scoreboard .landed") == "20 of 20 landed" and has_no_best(tab)
   expect tab.is_visible("All twenty landed, with 931 kg left on average!")
@@ -178,7 +174,7 @@ test "a shared plan is flown and tallied, but sets no best" {
 }
 
 test "once a shared plan is changed, only the flights that start from then on count" {
-  tab = open_page(storm)
+  tab = open_page(storm_link)
   enter(tab, "Card 2 threshold", "11")
   for button in ["Skip to the end", "Play", "Skip to the end"] { tab.click(button) }
 
@@ -200,7 +196,7 @@ type Move =
   | still_slider
   | other_tab
 
-fn make(tab: BrowserTab, move: Move) {
+fn try_move(tab: BrowserTab, move: Move) {
   match move {
     :undo => if tab.is_enabled("Undo") { tab.click("Undo") }
     :redo => if tab.is_enabled("Redo") { tab.click("Redo") }
@@ -208,7 +204,7 @@ fn make(tab: BrowserTab, move: Move) {
     :fly_best => tab.click("Fly my best")
     :reload => tab.reload()
     :other_mission => for number in [1, 5] { open_mission(tab, number) }
-    :link_again => tab.visit(storm)
+    :link_again => tab.visit(storm_link)
     :still_slider => tab.type("Card 2 throttle", tab.value("Card 2 throttle"))
     :other_tab => {
       other = open_page()
@@ -220,7 +216,7 @@ fn make(tab: BrowserTab, move: Move) {
 
 test "whatever is done short of changing it, a shared plan is neither scored nor saved" {
   set_time_limit(120s)
-  tab = open_page(storm)
+  tab = open_page(storm_link)
 
   // The person's own plan has four cards, and lands only some.
   tab.click("Add Coast")
@@ -228,9 +224,9 @@ test "whatever is done short of changing it, a shared plan is neither scored nor
   expect fly_to_the_end(tab) == "14"
   first = each(Move.all)
   for second in Move.all {
-    tab.visit(storm)
+    tab.visit(storm_link)
     for move in [first, second] {
-      make(tab, move)
+      try_move(tab, move)
       tab.click("Skip to the end")
     }
 
@@ -246,9 +242,7 @@ test "whatever is done short of changing it, a shared plan is neither scored nor
 
 test "swapping two cards that are alike doesn't make a shared plan one's own" {
   tab = open_page("{one_coast}~coast.0.upright.clock.at_least.7")
-  tab.focus(css(".cards li:first-child > button"))
-  for key in ["space", "down", "space"] { tab.press(key) }
-
+  move_first_card_down(tab)
   expect fly_to_the_end(tab) == "0" and text_of(tab, "[role=tab] small") == ""
 }
 
@@ -256,11 +250,11 @@ type Adoption = changed | changed_back | undone_and_redone | linked_again | link
 
 test "a flight counts however a person comes back to a plan that they've made their own" {
   set_time_limit(120s)
-  tab = open_page(storm)
+  tab = open_page(storm_link)
   enter(tab, "Card 2 threshold", "11")
   how = each(Adoption.all)
   if how != :changed { tab.click("Undo") }
-  if how is :linked_again | :linked_then_reset { tab.visit(storm) }
+  if how is :linked_again | :linked_then_reset { tab.visit(storm_link) }
   if how == :undone_and_redone {
     for button in ["Undo", "Redo"] { tab.click(button) }
   }
@@ -276,7 +270,7 @@ test "a flight counts however a person comes back to a plan that they've made th
 }
 
 test "a shared plan counts once it's been made one's own in another tab" {
-  (first, second) = (open_page(storm), open_page(storm))
+  (first, second) = (open_page(storm_link), open_page(storm_link))
   for button in ["Add Coast", "Undo"] { second.click(button) }
 
   expect fly_to_the_end(first) == "20" and storm_score(first) == "20/20"
