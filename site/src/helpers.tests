@@ -55,6 +55,12 @@ pub fn fly_to_the_end(tab: BrowserTab) -> Text {
   text_of(tab, ".scoreboard strong")
 }
 
+// Flies the plan with this threshold on its first card, and returns how many landed.
+pub fn fly_at(tab: BrowserTab, threshold: Str) -> Text {
+  enter(tab, "Card 1 threshold", threshold)
+  fly_to_the_end(tab)
+}
+
 // Opens the page with the first draft already flown, and the camera at rest.
 pub fn open_at_the_end() -> BrowserTab {
   tab = open_page()

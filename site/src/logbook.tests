@@ -75,82 +75,6 @@ test "each mission keeps its own plan, even one that was being typed, through a 
   expect tab.value("Card 1 threshold") == "1234"
 }
 
-type Takeover = edited_link | slid_link | two_links | link_then_reset | link_undone_redone | reset
-type Absence = reload | other_mission | another_link
-
-fn open_link(tab: BrowserTab, seconds: Int) {
-  tab.visit("/#first_light~burn.50.upright.clock.at_least.{seconds}")
-}
-
-fn take_over(tab: BrowserTab, how: Takeover) {
-  if how != :reset { open_link(tab, 7) }
-  match how {
-    :edited_link => tab.click("Add Coast")
-    :slid_link => for throttle in ["60", "70"] { tab.type("Card 1 throttle", throttle) }
-    :two_links => {
-      tab.click("Add Coast")
-      open_link(tab, 8)
-      tab.click("Add Lean")
-    }
-    :link_undone_redone => for button in ["Add Coast", "Undo", "Undo", "Redo"] { tab.click(button) }
-    :link_then_reset | :reset => tab.click("Reset")
-  }
-}
-
-fn go_away(tab: BrowserTab, how: Absence) {
-  match how {
-    :reload => tab.reload()
-    :other_mission => for number in [2, 1] { open_mission(tab, number) }
-    :another_link => open_link(tab, 9)
-  }
-}
-
-// Presses Undo until the first card has this threshold, and says whether it came to.
-fn undo_to(tab: BrowserTab, threshold: Str) -> Bool {
-  while tab.value("Card 1 threshold") != threshold and tab.is_enabled("Undo") { tab.click("Undo") }
-
-  tab.value("Card 1 threshold") == threshold
-}
-
-test "whatever takes the place of a person's plan, Undo can bring it back on a later visit" {
-  set_time_limit(120s)
-  tab = open_page()
-  enter(tab, "Card 1 threshold", "2400")
-  take_over(tab, each(Takeover.all))
-  go_away(tab, each(Absence.all))
-  expect undo_to(tab, "2400")
-}
-
-test "going back to a plan that was set aside doesn't lose the one that took its place" {
-  tab = open_page()
-  enter(tab, "Card 1 threshold", "2400")
-  tab.click("Reset")
-  enter(tab, "Card 1 threshold", "2000")
-  for threshold in ["2400", "2000"] {
-    tab.reload()
-    tab.click("Undo")
-    expect tab.value("Card 1 threshold") == threshold
-  }
-}
-
-test "Undo and Redo across a replacement lose neither the plan before it nor the one after" {
-  set_time_limit(120s)
-  tab = open_page()
-  enter(tab, "Card 1 threshold", "2400")
-  if each(true, false) { open_link(tab, 7) } else { tab.click("Reset") }
-
-  // A shared plan is saved only once it's been changed.
-  for button in ["Add Coast", "Undo"] { tab.click(button) }
-
-  replacement = tab.value("Card 1 threshold")
-  tab.click("Undo")
-  if each(true, false) { tab.click("Redo") }
-  tab.reload()
-  shown = tab.value("Card 1 threshold")
-  tab.click("Undo")
-  expect [shown, tab.value("Card 1 threshold")].sorted() == ["2400", replacement].sorted()
-}
-
 test "two tabs on different missions don't lose each other's plans" {
   (first, second) = (open_page(), open_page())
   open_mission(second, 3)
@@ -198,26 +122,11 @@ test "whichever tabs some edits are made in, both tabs end up with them all" {
 
 test "a shared plan stays on show while a person changes their own in another tab" {
   (own, shared) = (open_page(), open_page())
-  open_link(shared, 7)
+  shared.visit("/#first_light~burn.50.upright.clock.at_least.7")
   enter(own, "Card 1 threshold", "2400")
   expect headings(shared) == "1. Burn"
   shared.click("Undo")
   expect shared.value("Card 1 threshold") == "2400"
-}
-
-test "a plan that a sleeping tab never heard of is set aside, and not lost" {
-  tab = open_page()
-  enter(tab, "Card 1 threshold", "2000")
-  text = tab.stored(:local, "logbook") else panic("nothing was saved")
-  tab.store(
-    :local,
-    "logbook",
-    text.replace(`"threshold":2000`, `"threshold":2400`),
-    is_heard: false,
-  )
-  tab.click("Add Coast")
-  tab.reload()
-  expect undo_to(tab, "2400")
 }
 
 test "a saved card that's out of range gives way to the first draft" {

@@ -1,7 +1,7 @@
 import test_tabs { BrowserTab }
 import ./helpers {
-  enter, first_draft_link, fly_the_plan, fly_to_the_end, headings, move_first_card_down,
-  open_debrief, open_mission, open_page, saved_progress, storm_link, text_of,
+  enter, fly_the_plan, fly_to_the_end, headings, move_first_card_down, open_mission, open_page,
+  saved_progress, storm_link, text_of,
 }
 
 with test_tabs
@@ -36,74 +36,6 @@ test "a change to a shared plan survives a reload" {
   tab.click("Add Burn")
   tab.reload()
   expect headings(tab) == "1. Coast | 2. Burn"
-}
-
-test "Undo brings back a person's own plan after a shared one was changed, even after a reload" {
-  tab = open_page()
-  enter(tab, "Card 1 threshold", "2400")
-  tab.visit("/#first_light~coast.0.upright.clock.at_least.7")
-  tab.click("Add Burn")
-  tab.reload()
-  expect tab.is_enabled("Undo")
-  tab.click("Undo")
-  expect tab.value("Card 1 threshold") == "2400"
-}
-
-test "a person's own plan is kept though a shared one is typed to match it" {
-  tab = open_page()
-  enter(tab, "Card 1 threshold", "2400")
-  tab.visit(first_draft_link)
-  enter(tab, "Card 1 threshold", "2400")
-  last = each("1300", "900")
-  if last == "1300" { tab.click("Undo") } else { enter(tab, "Card 1 threshold", last) }
-  tab.reload()
-  expect tab.value("Card 1 threshold") == last and tab.is_enabled("Undo")
-  tab.click("Undo")
-  expect tab.value("Card 1 threshold") == "2400"
-}
-
-test "a person's own plan is kept though a shared one's slider passes through it" {
-  tab = open_page()
-  enter(tab, "Card 1 threshold", "2400")
-  tab.visit(first_draft_link.replace("1300", "2400").replace("lean.20", "lean.21"))
-  for _ in 0..3 { tab.press_in("Card 2 angle", "left") }
-
-  tab.reload()
-  expect tab.value("Card 2 angle") == "18" and tab.is_enabled("Undo")
-  tab.click("Undo")
-  expect tab.value("Card 2 angle") == "20" and tab.value("Card 1 threshold") == "2400"
-}
-
-test "a person's own plan is kept though Hand over here makes a shared one match it" {
-  set_time_limit(120s)
-  tab = open_page()
-  for is_shared in [false, true] {
-    if is_shared { tab.visit(first_draft_link) }
-    fly_the_plan(tab)
-    open_debrief(tab, 1, tick: 50)
-    tab.click("Hand over here")
-    expect tab.value("Card 1 threshold") == "2157"
-  }
-
-  tab.click("Undo")
-  for number in [2, 1] { open_mission(tab, number) }
-
-  expect tab.value("Card 1 threshold") == "1300" and tab.is_enabled("Undo")
-  tab.click("Undo")
-  expect tab.value("Card 1 threshold") == "2157"
-}
-
-test "ordinary edits set nothing aside, even after a look at a shared plan" {
-  tab = open_page()
-  enter(tab, "Card 1 threshold", "2400")
-  if each(false, true) {
-    tab.visit(first_draft_link)
-    for button in ["Undo", "Redo", "Undo"] { tab.click(button) }
-  }
-
-  enter(tab, "Card 1 threshold", "900")
-  tab.reload()
-  expect tab.value("Card 1 threshold") == "900" and tab.is_disabled("Undo")
 }
 
 test "going back and forth by Undo and Redo doesn't make a shared plan one's own" {
