@@ -1,4 +1,4 @@
-import test_tabs
+import test_tabs { css }
 import ./edits { Edit, make }
 import ./helpers {
   enter, fly_to_the_end, headings, move_first_card_down, open_mission, open_page, text_of,
@@ -52,6 +52,16 @@ test "cards can be moved with the keyboard" {
   move_first_card_down(tab)
   expect headings(tab) == "1. Lean | 2. Coast | 3. Burn | 4. Descend"
   expect tab.value("Card 2 threshold") == "1300"
+}
+
+test "a card can be dragged by its handle, as one step of Undo" {
+  tab = open_page()
+  tab.drag(css(".cards li:nth-child(1) > button"), css(".cards li:nth-child(2) > button"))
+  expect headings(tab) == "1. Lean | 2. Coast | 3. Burn | 4. Descend"
+  expect fly_to_the_end(tab) == "20"
+  expect tab.is_visible("All twenty landed, with 1,942 kg left on average!")
+  tab.click("Undo")
+  expect headings(tab) == "1. Coast | 2. Lean | 3. Burn | 4. Descend" and tab.is_disabled("Undo")
 }
 
 test "a plan can be emptied, flown, and filled to its limit" {

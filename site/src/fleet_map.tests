@@ -40,6 +40,18 @@ test "the columns can be ordered, and each fate stays under its booster" {
   expect tab.texts(present) == columns(tab).map(number => by_number[(number.to_int() else 0) - 1])
 }
 
+test "ordering by wind puts the lost boosters together, and an edit can leave just one" {
+  set_time_limit(120s)
+  tab = open_page()
+  _ = explore(tab, 1)
+  tab.type("Order of the boosters", "by wind")
+  expect columns(tab).join(" ") == "9 18 6 1 7 14 13 17 8 5 12 16 20 4 19 11 3 10 15 2"
+  expect tab.texts(css(".fates tr:has([aria-label='Fly 1,300 m']) .fate")).join("")
+    == "≈≈≈≈»»»»✓✓✓✓✓✓✓✓✓✓▼✓"
+  enter(tab, "Card 1 threshold", "1900")
+  expect summary(tab) == "1 booster lands in no row." and best_row(tab) == "1,920 m: 19/2,047"
+}
+
 test "a throttle's and an angle's rows stop at the ends of their ranges" {
   tab = open_page()
   open_mission(tab, 3)

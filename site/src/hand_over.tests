@@ -70,6 +70,32 @@ test "it goes by the selected booster, even one that landed, and an open map fol
   expect present_row(tab) == "2,157 m: 20/1,989"
 }
 
+test "ending a Burn sooner can lose a booster that landed, and one Undo takes that back" {
+  set_time_limit(120s)
+  tab = open_page()
+  open_debrief(tab, 2)
+  expect line_at(tab, 210) == "Card 3 will hand over at 21.0 s, with fall speed ≤ 22 m/s."
+  tab.click(button)
+  expect thresholds(tab) == "1300 660 22 0" and text_of(tab, ".clock") == "21.0 s"
+  expect text_of(tab, ".debrief h2") == "Booster 2: Skidded"
+  tab.click("Skip to the end")
+  expect text_of(tab, ".scoreboard strong") == "10"
+  tab.click("Undo")
+  expect thresholds(tab) == "1300 660 15 0" and tab.is_disabled("Undo")
+}
+
+test "ending the last card in the air drops the fleet from there" {
+  set_time_limit(120s)
+  tab = open_page()
+  open_debrief(tab, 2)
+  expect line_at(tab, 220) == "Card 4 will hand over at 22.0 s, with altitude ≤ 36 m."
+  tab.click(button)
+  expect thresholds(tab) == "1300 660 15 36"
+  expect text_of(tab, ".incident") == "The cards ran out 35.2 m up, and it fell from there."
+  tab.click("Skip to the end")
+  expect text_of(tab, ".scoreboard strong") == "0"
+}
+
 test "at the tick of a handover it's for the new card, which is then passed over" {
   tab = open_page()
   open_debrief(tab, 1)

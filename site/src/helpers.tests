@@ -106,6 +106,12 @@ pub fn my_best(tab: BrowserTab) -> Text {
   text_of(tab, ".facts").cut_text("Your best is ").1 else ""
 }
 
+// Presses Share, and returns what follows the link's #.
+pub fn copy_fragment(tab: BrowserTab) -> Text {
+  tab.click("Share")
+  tab.copied()?.cut('#').1 else panic("no link was copied")
+}
+
 // Missions are numbered from 1.
 pub fn open_mission(tab: BrowserTab, number: Int) {
   tab.click(css("[role=tab]:nth-child({number})"))

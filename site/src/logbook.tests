@@ -1,5 +1,5 @@
 import test_tabs { BrowserTab }
-import ./helpers { enter, fly_to_the_end, headings, open_mission, open_page, text_of }
+import ./helpers { enter, fly_at, fly_to_the_end, headings, open_mission, open_page, text_of }
 
 with test_tabs
 
@@ -149,6 +149,16 @@ test "one plan that can't be read doesn't cost another mission its plan and its 
   tab.reload()
   open_mission(tab, 1)
   expect tab.value("Card 1 threshold") == "2400" and text_of(tab, "[role=tab] small") == "20/20"
+}
+
+test "a logbook that can't be read at all gives a fresh start, without a word" {
+  tab = open_page()
+  expect fly_at(tab, "2400") == "20"
+  text = tab.stored(:local, "logbook") else panic("nothing was saved")
+  tab.store(:local, "logbook", text[..text.size - 3], is_heard: false)
+  tab.reload()
+  expect tab.value("Card 1 threshold") == "1300" and text_of(tab, "[role=tab] small") == ""
+  expect tab.is_disabled("Undo") and not tab.is_visible("Dismiss")
 }
 
 test "a logbook is read back as it was written" (logbook: Logbook) {

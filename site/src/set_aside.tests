@@ -2,8 +2,8 @@
 import test_tabs { BrowserTab }
 import ./edits { Edit, make }
 import ./helpers {
-  enter, first_draft_link, fly_at, fly_the_plan, open_debrief, open_mission, open_page,
-  saved_progress,
+  copy_fragment, enter, first_draft_link, fly_at, fly_the_plan, my_best, open_debrief, open_mission,
+  open_page, saved_progress,
 }
 
 with test_tabs
@@ -86,6 +86,19 @@ test "an edit from or to a plan that was once set aside is as ordinary as any ot
   for button in ["Reset", "Undo"] { tab.click(button) }
 
   expect_ordinary(tab, change)
+}
+
+test "a link that holds one's present plan is one's own, so editing it sets nothing aside" {
+  tab = open_page()
+  enter(tab, "Card 1 threshold", "2400")
+  fragment = copy_fragment(tab)
+  expect tab.is_visible("A link to this plan has been copied.")
+  tab.visit("/#{fragment}")
+  tab.click("Skip to the end")
+  expect my_best(tab) == "20 landed, with 2,002 kg left on average."
+  enter(tab, "Card 1 threshold", "900")
+  tab.reload()
+  expect tab.value("Card 1 threshold") == "900" and tab.is_disabled("Undo")
 }
 
 test "ordinary edits set nothing aside, even after a look at a shared plan" {
@@ -225,14 +238,13 @@ test "whatever is on show, Fly my best saves the best plan and costs no other" {
   set_time_limit(120s)
   tab = open_page()
   expect fly_at(tab, "2400") == "20"
-  tab.click("Share")
-  best_link = tab.copied() else panic("nothing was copied")
+  best_fragment = copy_fragment(tab)
   enter(tab, "Card 1 threshold", "900")
   on_show = each(OnShow.all)
   match on_show {
     :own_plan => {}
     :friends_link => tab.visit("/#first_light~coast.0.upright.clock.at_least.7")
-    :link_to_my_best => tab.visit("/#{best_link.cut('#').1 else ""}")
+    :link_to_my_best => tab.visit("/#{best_fragment}")
     :pressed_before => tab.click("Fly my best")
     :undone => for button in ["Fly my best", "Undo"] { tab.click(button) }
     :edited_best => {

@@ -1,7 +1,7 @@
 import test_tabs { BrowserTab }
 import ./helpers {
-  enter, fly_the_plan, fly_to_the_end, headings, move_first_card_down, open_mission, open_page,
-  saved_progress, storm_link, text_of,
+  copy_fragment, enter, fly_the_plan, fly_to_the_end, headings, move_first_card_down, open_mission,
+  open_page, saved_progress, storm_link, text_of,
 }
 
 with test_tabs
@@ -53,11 +53,6 @@ test "a broken link says so, and leaves the plan alone" {
   expect text_of(tab, ".debrief h2") == "First light"
 }
 
-fn copy_fragment(tab: BrowserTab) -> Text {
-  tab.click("Share")
-  tab.copied()?.cut('#').1 else panic("no link was copied")
-}
-
 test "a copied link opens as its plan, and every shorter start of it changes nothing" {
   set_time_limit(120s)
   tab = open_page()
@@ -88,6 +83,13 @@ fn storm_score(tab: BrowserTab) -> Text { text_of(tab, "[role=tab]:nth-child(5) 
 
 fn has_no_best(tab: BrowserTab) -> Bool {
   storm_score(tab) == "" and text_of(tab, ".facts") == "The engine has 1 restart."
+}
+
+test "a shared plan says that it is one, and winning the last mission offers no next" {
+  tab = open_page(storm_link)
+  expect tab.is_visible("This is a shared plan. Undo brings back your own.")
+  tab.click("Skip to the end")
+  expect text_of(tab, ".scoreboard strong") == "20" and not tab.is_visible("Next mission")
 }
 
 test "a shared plan is flown and tallied, but sets no best" {

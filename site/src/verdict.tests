@@ -1,5 +1,7 @@
 import test_tabs { BrowserTab, css }
-import ./helpers { enter, fly_the_plan, open_at_the_end, open_debrief, open_page, text_of }
+import ./helpers {
+  enter, fly_the_plan, headings, open_at_the_end, open_debrief, open_mission, open_page, text_of,
+}
 
 with test_tabs
 
@@ -38,7 +40,7 @@ test "the offer mends the right card after an earlier one has been removed" {
   expect text_of(tab, ".blamed h3") == "3. Descend"
   tab.click("Make that change and fly")
   tab.click("Skip to the end")
-  expect helpers.headings(tab) == "1. Lean | 2. Burn | 3. Descend"
+  expect headings(tab) == "1. Lean | 2. Burn | 3. Descend"
   expect tab.value("Card 2 threshold") == "15" and tab.is_visible("Booster 3: Landed")
 }
 
@@ -86,9 +88,32 @@ test "a Burn far down the plan that runs too long is named, and the offer mends 
 
 test "a change that doesn't save the booster says so, and comes with advice" {
   tab = open_page()
-  helpers.open_mission(tab, 5)
+  open_mission(tab, 5)
   open_debrief(tab, 4)
   expect text_of(tab, ".remedy")
     == "With fall speed ≤ -5 m/s, this booster gets nearer the limits but is still lost, and the fleet scores 0 of 20."
   expect text_of(tab, ".advice").starts_with("It needs more steering.")
+}
+
+test "the advice suits a dry tank, a hard fall or a skid" {
+  set_time_limit(120s)
+  tab = open_page()
+  open_mission(tab, 2)
+  open_debrief(tab, 9)
+  expect text_of(tab, ".incident") == "The tank ran dry 34.1 m up."
+  expect text_of(tab, ".advice")
+    == "Hanging on the engine is costly. Fall faster for longer, and slow down at the last."
+  tab.click("Back to the fleet")
+  open_debrief(tab, 18)
+  expect text_of(tab, ".advice")
+    == "It needs a full Burn to stop the fall, and then a slow Descend to the deck."
+
+  tab.visit(
+    "/#night_storm~lean.25.barge.braking_room.at_most.0~burn.100.upright.fall_speed.at_most.10"
+      + "~descend.4.upright.altitude.at_most.0"
+  )
+  open_debrief(tab, 8)
+  expect text_of(tab, ".debrief h2") == "Booster 8: Skidded"
+  expect text_of(tab, ".advice")
+    == "Get over the deck sooner, and aim the last few meters against the drift."
 }
