@@ -1,6 +1,5 @@
 // The plan that's being written. The replay keeps its own copy of the last one that was flown, so a
 // debrief can still be read while the cards are being changed.
-import extra/undo
 import ./explorer
 import ./logbook
 import ./replay
@@ -8,22 +7,15 @@ import ./rules/cards { Card, Condition, Maneuver, fresh_card }
 import ./rules/missions { Mission }
 import ./rules/offer { offer_at }
 import ./rules/plan { Cards, Plan }
-import ./rules/progress { Source }
-
-// How a plan took over from the one before it. Undo and Redo set a plan aside only where that did.
-// A `shared` plan is someone else's, from a link, and is never saved.
-type Origin = edited | replaced | shared
-
-pub type Version { plan: Plan, origin: Origin = :replaced }
+import ./rules/worksheet { Source, Worksheet }
 
 pub var mission = logbook.last_mission()
-var current = Version { plan: Plan(logbook.cards_for(@mission)) }
-pub var history = saved_history(@mission)
+var sheet = Worksheet(logbook.cards_for(@mission), logbook.set_aside_for(@mission))
 
-// The id of the card whose slider made the latest change, if one did and it hasn't been flown.
-var sliding: Int? = none
-
-pub live plan = @current.plan
+pub live plan = @sheet.plan()
+pub live own_cards = @sheet.own_cards()
+pub live can_undo = @sheet.can_undo()
+pub live can_redo = @sheet.can_redo()
 pub live is_flown = @plan.cards() == replay.attempt.cards
 
 // What "Hand over here" would do. It's none while the replay is playing.
@@ -43,9 +35,9 @@ pub fn open(chosen: Mission) {
 // Someone else's plan isn't saved over the person's own until they change it.
 pub fn try_out(chosen: Mission, take cards: Cards) { arrive_at(chosen, Plan(cards)) }
 
-fn arrive_at(chosen: Mission, take on_trial: Plan?) {
+fn arrive_at(chosen: Mission, take linked: Plan?) {
   explorer.close()
-  load(chosen, on_trial)
+  load(chosen, linked)
   logbook.save_mission(chosen)
   fly()
   replay.spare_the_motion()
@@ -56,34 +48,22 @@ fn arrive_at(chosen: Mission, take on_trial: Plan?) {
 task follow_other_tabs {
   restart on logbook.cards_for(@mission)
 
-  if @current.origin == :shared {
-    load(@mission, @plan)
-  } else if logbook.cards_for(@mission) != @plan.cards() {
+  own = @own_cards else return load(@mission, @plan)
+  if own != logbook.cards_for(@mission) {
     explorer.close()
     load(@mission, none)
   }
 }
 
-fn load(chosen: Mission, take on_trial: Plan?) {
+// Starts afresh from what's saved of a mission, with a link's plan on top if there is one.
+fn load(chosen: Mission, take linked: Plan?) {
+  (saved, set_aside) = (logbook.cards_for(chosen), logbook.set_aside_for(chosen))
   @mission = chosen
-  @current = Version { plan: Plan(logbook.cards_for(chosen)) }
-  @history = saved_history(chosen)
-  if on_trial is some(tried) {
-    origin: Origin = if tried.cards() == logbook.cards_for(chosen) { :replaced } else { :shared }
-    @history.record(replace(edit @current, Version { plan: tried, origin }))
+  @sheet = if linked is some(it) {
+    Worksheet.for_link(it, saved, set_aside)
+  } else {
+    Worksheet(saved, set_aside)
   }
-
-  @sliding = none
-}
-
-// Undo goes back through the plans that were set aside on earlier visits.
-fn saved_history(chosen: Mission) -> undo.History<Version> {
-  var steps = undo.History<Version>.new()
-  for cards in logbook.set_aside_for(chosen) {
-    if cards != logbook.cards_for(chosen) { steps.record(Version { plan: Plan(cards) }) }
-  }
-
-  steps
 }
 
 pub fn fly() {
@@ -92,8 +72,8 @@ pub fn fly() {
 }
 
 fn start_replay() {
-  @sliding = none
-  replay.start(@mission, @plan.cards(), @current.origin != :shared)
+  @sheet.end_slide()
+  replay.start(@mission, @plan.cards(), @own_cards is not none)
 }
 
 pub fn fly_with(position: Size, until: Condition) {
@@ -129,60 +109,29 @@ pub fn set_card(id: Int, card: Card) { change(it => it.set(id, card)) }
 
 pub fn move_card(from: Size, to: Size) { change(it => it.move(from, to)) }
 
-// A slider sends every value that it passes, and they make one step of Undo between them.
-pub fn set_amount(id: Int, amount: Int) {
+pub fn slide_amount(id: Int, amount: Int) {
   position = @plan.position(id) else return
-  before = @plan.cards()
   card = Card { ..@plan.rows[position].card, amount }
-  if card == before[position] { return }
-  if @sliding != id { begin_edit() }
-  @current.plan.set(id, card)
-  finish_step(:edit_of(before))
-  @sliding = id
+  change(it => it.set(id, card), slider: id)
 }
 
 pub fn start_over() { replace_plan(@mission.first_draft()) }
 
-pub fn step_back() {
-  source: Source = if @current.origin == :edited { :edit_of(@plan.cards()) } else { :revisit }
-  if @history.undo(edit @current) { finish_step(source) }
-}
+pub fn step_back() { finish_step(@sheet.retrace(:back)) }
 
-pub fn step_forward() {
-  before = @plan.cards()
-  if @history.redo(edit @current) {
-    finish_step(if @current.origin == :edited { :edit_of(before) } else { :revisit })
-  }
-}
+pub fn step_forward() { finish_step(@sheet.retrace(:forward)) }
 
-// If these cards are only on show from a link, they still have to replace the person's own.
-fn replace_plan(cards: [Card]) {
-  if cards == @plan.cards() and @current.origin != :shared { return }
-  @history.record(replace(edit @current, Version { plan: Plan(cards) }))
-  finish_step(:replacement)
-}
+fn replace_plan(cards: Cards) { finish_step(@sheet.replace_with(cards)) }
 
-fn change(make_change: fn(edit Plan)) {
-  before = @plan.cards()
+fn change(make_change: fn(edit Plan), slider: Int? = none) {
   var changed = copy @plan
   make_change(edit changed)
-
-  // Two cards that are alike can swap places without changing the plan.
-  is_edit = changed.cards() != before
-  if is_edit { begin_edit() }
-  @current.plan = changed
-  if is_edit { finish_step(:edit_of(before)) }
+  finish_step(@sheet.change(changed, slider: slider))
 }
 
-// A change makes a shared plan the person's own, even if they then undo it.
-fn begin_edit() {
-  if @current.origin == :shared { @current.origin = :replaced }
-  @history.record(@current)
-  @current.origin = :edited
-}
-
-fn finish_step(source: Source) {
-  @sliding = none
+// Every step of the worksheet ends here, where the map follows it and it's saved.
+fn finish_step(taken: Source?) {
+  source = taken else return
   if source is :edit_of(_) { explorer.follow_edit() } else { explorer.close() }
-  if @current.origin != :shared { logbook.save_cards(@mission, @plan.cards(), source) }
+  if @own_cards is some(cards) { logbook.save_cards(@mission, cards, source) }
 }

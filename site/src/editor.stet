@@ -28,7 +28,7 @@ pub view Editor() {
             is_explored={row.id == explorer.card_id}
             on.explore={explorer.open(row.id)}
             on.edit={desk.set_card(row.id, value)}
-            on.slide={desk.set_amount(row.id, value)}
+            on.slide={desk.slide_amount(row.id, value)}
             on.remove={desk.remove_card(row.id)}
           />
         }
@@ -71,7 +71,7 @@ view Toolbar() {
       class="icon ghost small"
       aria-label="Undo"
       data-tip="Undo"
-      disabled={not desk.history.can_undo()}
+      disabled={not desk.can_undo}
       on.click={desk.step_back()}
     >
       <Icon name={icons.undo_2}/>
@@ -80,7 +80,7 @@ view Toolbar() {
       class="icon ghost small"
       aria-label="Redo"
       data-tip="Redo"
-      disabled={not desk.history.can_redo()}
+      disabled={not desk.can_redo}
       on.click={desk.step_forward()}
     >
       <Icon name={icons.redo_2}/>

@@ -4,7 +4,8 @@ import storage
 import ./rules/attempt { Attempt, Score }
 import ./rules/missions { Mission }
 import ./rules/plan { Cards }
-import ./rules/progress { Progress, Source }
+import ./rules/progress { Progress }
+import ./rules/worksheet { Source }
 
 // The keys are the missions' names.
 data Logbook { last_mission: Mission = :first_light, missions: Map<Text, Progress> = Map() }

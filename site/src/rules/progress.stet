@@ -2,6 +2,7 @@
 import json { Json }
 import ./attempt { Attempt, Score }
 import ./plan { Cards }
+import ./worksheet { Source }
 
 pub type Progress {
   pub readonly cards: Cards? = none,
@@ -40,10 +41,6 @@ spec fn keeps(progress: Progress, plan: Cards) -> Bool {
   progress.cards == some(plan) or progress.set_aside.has(plan)
 }
 
-// How the cards that are being saved came to be in the editor. A `revisit` is an Undo or a Redo
-// across a replacement, which may just come back to the saved plan from a look at a shared one.
-pub type Source = edit_of(Cards) | replacement | revisit
-
 pub fn Progress.save_cards(edit self, cards: Cards, source: Source) {
   claim @cards == some(cards) and @best == old @best and @best_cards == old @best_cards
 
@@ -69,17 +66,9 @@ pub fn Progress.save_cards(edit self, cards: Cards, source: Source) {
     @set_aside == old @set_aside
   }
 
-  if @cards is some(saved) {
-    is_replaced = match source {
-      :edit_of(edited) => edited != saved
-      :replacement => true
-      :revisit => cards != saved
-    }
-
-    if is_replaced {
-      @set_aside.retain(plan => plan != saved)
-      @set_aside.push(saved)
-    }
+  if @cards is some(saved) and source.sets_aside(saved, cards) {
+    @set_aside.retain(plan => plan != saved)
+    @set_aside.push(saved)
   }
 
   @cards = cards
