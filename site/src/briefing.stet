@@ -1,5 +1,6 @@
 // What a mission asks for, and what to do next.
-import ./desk
+import ./arrivals
+import ./launch
 import ./logbook
 import ./replay
 import ./rules/instruments { Gauge }
@@ -18,7 +19,7 @@ pub view Briefing(mission: Mission) {
       }
     </p>
     if @best is some(best) and best.landed > 0 and logbook.best_cards_for(mission) is not none {
-      <button class="small" on.click={desk.fly_best()}>"Fly my best"</button>
+      <button class="small" on.click={launch.fly_best()}>"Fly my best"</button>
     }
   </div>
   <div class="next" role="status"><NextStep mission={mission}/></div>
@@ -37,7 +38,7 @@ view NextStep(mission: Mission) {
       "All twenty landed, with {Gauge.fuel.show_whole(replay.attempt.score().spare_fuel)} left on average!"
     </p>
     if Mission.all.get(Int(mission) + 1) is some(next) {
-      <button class="small primary" on.click={desk.open(next)}>"Next mission"</button>
+      <button class="small primary" on.click={arrivals.open_mission(next)}>"Next mission"</button>
     }
   }
 }

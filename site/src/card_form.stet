@@ -3,8 +3,8 @@ import browser
 import icons { Icon }
 import widgets/toasts
 import ./colors
-import ./desk
 import ./finger { scroll_guard }
+import ./launch
 import ./presses
 import ./replay
 import ./rules/cards { Aim, Card, Comparison, Condition }
@@ -22,8 +22,8 @@ pub view CardForm(
 ) {
   live name = "Card {position + 1}"
   live slider = scroll_guard(on.pick: on.slide(value))
-  live flying = if desk.is_flown { replay.attempt.flying_on(position, replay.tick) } else { 0 }
-  live mistiming = if desk.is_flown and replay.blame?.rerun.card == position {
+  live flying = if launch.is_flown { replay.attempt.flying_on(position, replay.tick) } else { 0 }
+  live mistiming = if launch.is_flown and replay.blame?.rerun.card == position {
     replay.blame?.timing
   } else {
     none

@@ -5,6 +5,7 @@ import ./card_form { CardForm }
 import ./colors
 import ./desk
 import ./explorer
+import ./launch
 import ./rules/cards { Maneuver, touchdown }
 import ./rules/plan { most_cards }
 
@@ -56,9 +57,9 @@ pub view Editor() {
           </button>
         }
       </div>
-      <button class="fly" class.primary={not desk.is_flown} on.click={desk.fly()}>
+      <button class="fly" class.primary={not launch.is_flown} on.click={launch.fly()}>
         <Icon name={icons.rocket}/>
-        if desk.is_flown { "Fly it again" } else { "Fly the new plan" }
+        if launch.is_flown { "Fly it again" } else { "Fly the new plan" }
       </button>
     </footer>
   </section>

@@ -2,6 +2,7 @@
 // can't fall behind it.
 import worker
 import ./desk
+import ./launch
 import ./replay
 import ./rules/cards { Card }
 import ./rules/findings { findings_of }
@@ -62,7 +63,7 @@ pub fn set_order(chosen: Order) { @order = chosen }
 pub fn choose(value: Int, booster: Int?) {
   survey = @open_survey else return
   desk.set_card(@card_id else return, survey.setting.with_value(survey.card(), value))
-  desk.fly()
+  launch.fly()
   replay.select(booster)
 }
 

@@ -1,6 +1,7 @@
 // The keyboard shortcuts.
 import widgets/shortcuts { Command }
 import ./desk
+import ./launch
 import ./replay
 
 pub type Action = fly | play | skip | deselect | undo | redo
@@ -19,7 +20,7 @@ var listener = shortcuts.Listener()
 pub fn press(event: KeyEvent) {
   action = @listener.press(event, commands) else return
   match action {
-    :fly => desk.fly()
+    :fly => launch.fly()
     :play => replay.play_or_pause()
     :skip => replay.go_to(replay.length)
     :deselect => replay.select(none)

@@ -2,6 +2,7 @@
 import browser
 import router
 import widgets/toasts
+import ./arrivals
 import ./desk
 import ./replay
 import ./rules/link { Shared }
@@ -25,7 +26,7 @@ task open_link {
   text = router.fragment()
   if text.is_empty() { return }
   if link.decode(text) is some(shared) {
-    desk.try_out(shared.mission, shared.cards)
+    arrivals.open_linked(shared.mission, shared.cards)
     toasts.show("This is a shared plan. Undo brings back your own.")
   } else {
     toasts.show("That link doesn't hold a plan that can be flown.", kind: :warning)

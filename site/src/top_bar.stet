@@ -1,6 +1,7 @@
 // The title, and a tab for each mission.
 import icons { Icon }
 import widgets/tabs
+import ./arrivals
 import ./desk
 import ./logbook
 import ./manual { Manual }
@@ -18,7 +19,7 @@ pub view TopBar() {
       aria-label="Missions"
       items={Mission.all}
       selected={desk.mission}
-      on.select={desk.open(value)}
+      on.select={arrivals.open_mission(value)}
     >
       view label(mission) {
         {mission.title}

@@ -1,5 +1,5 @@
 // What the debrief says went wrong.
-import ./desk
+import ./launch
 import ./replay
 import ./rules/diagnosis { Blame }
 import ./rules/flight { Flight }
@@ -25,11 +25,11 @@ pub view Verdict(flight: Flight, blame: Blame?) {
       <p class="advice">{wording.advice(flight, @incidents)}</p>
     }
     // Once the cards have changed, the diagnosis is no longer about them.
-    if blame is some(found) and desk.is_flown {
+    if blame is some(found) and launch.is_flown {
       <button
         class="small"
         class.primary={found.fleet_landed > replay.attempt.score().landed}
-        on.click={desk.fly_with(found.rerun.card, found.rerun.until)}
+        on.click={launch.fly_with(found.rerun.card, found.rerun.until)}
       >
         "Make that change and fly"
       </button>
