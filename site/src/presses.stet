@@ -1,82 +1,70 @@
-// Pressing a control enters a threshold that's being typed, which can move the control before the
-// press is over. The browser then sends it no click, so this does.
+// Pressing a control enters a threshold that's being typed, and the entry can move that control
+// before the press is over. The browser's click then misses it. This file has such a press act on
+// what was pressed.
+//
+// The events of one press come in this order, and the functions below follow it.
+//
+//     mouse         finger        function      what it does
+//     pointerdown   pointerdown   go_down       The control is now owed a click.
+//                   pointerup     let_go
+//     mousedown     mousedown     begin_clicks  The focus then leaves the field.
+//     change        change        note_entry    The page is redrawn, and the control may move.
+//     pointerup                   let_go        A press that was dragged away is forgotten.
+//     click         click         hear_click    If it missed the control, the control is clicked.
+//     (a timer)     (a timer)     finish        The same if no click came, and then the press ends.
 import browser
 
-// A mouse's click can drift by this many pixels, even off its control.
-const drift = 4.0
+// A mouse's click can stray by this many pixels, even off its control.
+const slop = 4.0
 
 // A tap enters a threshold only after the finger has lifted, and well within this time.
 const tap_delay = 500ms
 
-// `box` is where the control was when it was pressed.
-data Press { control: HTMLElement, box: DOMRect, x: F64, y: F64 }
+// A control, where it was when it was pressed, and where the pointer was.
+data Target { control: HTMLElement, box: DOMRect, x: F64, y: F64 }
 
-// Whether the press that's under way has entered a threshold.
-pub var has_entered = false
+// `owed` is none once the control has had its click, or if the press is on no control.
+data Press { owed: Target? = none, has_entered: Bool = false }
 
-// The press whose control hasn't had its click yet.
-var unanswered: Press? = none
+var press = Press {}
 
-// The control of the latest press, if that entered a threshold.
+// The control whose press entered a threshold. This outlasts the press, to cover a double click.
 var entered_by: HTMLElement? = none
 
-pub fn note_entry() { @has_entered = true }
-
 pub fn watch() {
-  window.on_pointerdown(event => begin(event), capture: true)
+  window.on_pointerdown(event => go_down(event), capture: true)
+  window.on_mousedown(event => begin_clicks(event), capture: true)
   window.on_pointerup(event => let_go(event), capture: true)
-  window.on_pointercancel(_ => forget(), capture: true)
-  window.on_mousedown(event => if event.detail <= 1 { @entered_by = none }, capture: true)
   window.on_click(event => hear_click(event), capture: true)
-
-  // Enter and Tab enter a threshold without a press.
-  window.on_keydown(event => if not event.repeat { forget() }, capture: true)
-  window.on_keyup(_ => if @unanswered is none { @has_entered = false }, capture: true)
+  ignore_scrolls_and_keys()
 }
 
-fn forget() {
-  settle.stop()
-  @unanswered = none
-  @has_entered = false
-}
-
-fn control_of(event: MouseEvent) -> HTMLElement? {
-  event.target?.as<Element>()?.closest("button, input, label, canvas")?.as<HTMLElement>()
-}
-
-fn begin(event: MouseEvent) {
-  if settle.running { forget() }
-  @unanswered = none
+fn go_down(event: MouseEvent) {
+  if finish.running { forget() }
+  @press.owed = none
   if event.button == 0 and control_of(event) is some(control) {
     box = control.get_bounding_client_rect()
-    @unanswered = Press { control, box, x: event.client_x, y: event.client_y }
+    @press.owed = Target { control, box, x: event.client_x, y: event.client_y }
   }
 }
 
-// A press that's dragged off its control is no click.
+// `detail` counts the clicks of a double click, so this is the first of a new run.
+fn begin_clicks(event: MouseEvent) {
+  if event.detail <= 1 { @entered_by = none }
+}
+
+// A threshold's field calls this as it's entered.
+pub fn note_entry() { @press.has_entered = true }
+
 fn let_go(event: browser.PointerEvent) {
-  press = @unanswered else return forget()
+  Target { control, box, x: from_x, y: from_y } = @press.owed else return forget()
   (x, y) = (event.client_x, event.client_y)
-  is_inside = press.box.left <= x <= press.box.right and press.box.top <= y <= press.box.bottom
-  if is_inside or (x - press.x).hypot(y - press.y) <= drift or event.pointer_type == "touch" {
-    settle(press.control)
+  is_inside = box.left <= x <= box.right and box.top <= y <= box.bottom
+  if is_inside or (x - from_x).hypot(y - from_y) <= slop or event.pointer_type == "touch" {
+    finish(control)
   } else {
     forget()
   }
-}
-
-// The browser sends no click at all if a disabled button has moved under the pointer.
-action settle(control: HTMLElement) {
-  restart if running
-
-  await race(() => await until @has_entered, () => await sleep(tap_delay))
-  if @has_entered { @entered_by = control }
-
-  // The browser's own click goes first, and `has_entered` has to last through either.
-  await sleep(0ms)
-  answer()
-  await sleep(0ms)
-  forget()
 }
 
 fn hear_click(event: MouseEvent) {
@@ -86,12 +74,59 @@ fn hear_click(event: MouseEvent) {
     event.stop_propagation()
   }
 
-  if control_of(event) == @unanswered?.control { @unanswered = none } else { answer() }
+  if control_of(event) == @press.owed?.control { @press.owed = none } else { send_owed_click() }
 }
 
-action answer() {
+// This starts as the pointer lifts, and waits for the events that follow that.
+action finish(control: HTMLElement) {
+  restart if running
+
+  await race(() => await until @press.has_entered, () => await sleep(tap_delay))
+  if @press.has_entered { @entered_by = control }
+
+  // The browser's own click goes first. It sends none if a disabled button has moved in.
+  await sleep(0ms)
+  send_owed_click()
+
+  // The press has to last through that click, for `click_guard`.
+  await sleep(0ms)
+  forget()
+}
+
+// It's an action so that its callers needn't wait for the click.
+action send_owed_click() {
   overlap if running
 
-  press = @unanswered.take() else return
-  if @has_entered and press.control.is_connected { await press.control.click() }
+  target = @press.owed.take() else return
+  if @press.has_entered and target.control.is_connected { await target.control.click() }
+}
+
+fn forget() {
+  finish.stop()
+  @press = Press {}
+}
+
+// A scroll or a key ends a press without a click. Enter and Tab also enter a threshold, which
+// mustn't be put down to the next press.
+fn ignore_scrolls_and_keys() {
+  window.on_pointercancel(_ => forget(), capture: true)
+  window.on_keydown(event => if not event.repeat { forget() }, capture: true)
+  window.on_keyup(_ => if @press.owed is none { @press.has_entered = false }, capture: true)
+}
+
+fn control_of(event: MouseEvent) -> HTMLElement? {
+  event.target?.as<Element>()?.closest("button, input, label, canvas")?.as<HTMLElement>()
+}
+
+// A canvas is one control with many things on it, and an entry can move those too. So its view
+// tells this what's under the pointer at the mousedown and at the click, and this picks the first
+// if a threshold was entered between them.
+pub helper click_guard(on.pick: Int?) {
+  var pressed: Int? = none
+
+  pub fn note_press(under: Int?) { @pressed = under }
+
+  pub fn click(under: Int?) {
+    on.pick(if @press.has_entered { @pressed } else { under })
+  }
 }

@@ -1,6 +1,6 @@
 // The canvas, and the loop that repaints it.
 import browser
-import ../presses
+import ../presses { click_guard }
 import ../replay
 import ../rules/attempt { Attempt }
 import ./barge
@@ -15,9 +15,7 @@ const camera_lag = 140.0
 pub view Sky(shot: Shot) {
   var camera = Camera(Frame {}, 1.0, 1.0)
   var is_pointing = false
-
-  // Entering a threshold can resize the sky, so a press that does goes by where it began.
-  var pressed: Int? = none
+  live guard = click_guard(on.pick: replay.select(value))
   live target = frame_for(shot, replay.attempt, replay.tick)
 
   fn animate(canvas: HTMLCanvasElement) {
@@ -51,8 +49,8 @@ pub view Sky(shot: Shot) {
     on.pointermove={@is_pointing = booster_under(event) is not none}
     on.keydown.left={replay.select_next(-1)}
     on.keydown.right={replay.select_next(1)}
-    on.mousedown={@pressed = booster_under(event)}
-    on.click={replay.select(if presses.has_entered { @pressed } else { booster_under(event) })}
+    on.mousedown={@guard.note_press(booster_under(event))}
+    on.click={@guard.click(booster_under(event))}
   ></canvas>
 }
 
