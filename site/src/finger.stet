@@ -8,7 +8,15 @@ const slop = 16.0
 // `top` is where the control was when the finger landed, and `value` is what it has picked since.
 data Touch { id: Int, x: F64, y: F64, top: F64, value: Int? = none }
 
-type State = free | undecided(Touch) | scrolling
+type State =
+  // No finger is down, or one has turned out to be dragging. Picks are passed on.
+  | free
+  // A finger is down, and its latest pick is held.
+  | undecided(Touch)
+  // The page is being scrolled, and picks are dropped until the touch ends. This matters for a
+  // slider, which goes by touch events, since the browser goes on sending those when it has stopped
+  // sending pointer events. A second finger that lands on one during a scroll would set it.
+  | scrolling
 
 // Passes on the values that a control picks. Those that a finger picks are held until it has been
 // lifted or has gone sideways, and are dropped if it scrolls.
@@ -16,8 +24,11 @@ pub helper scroll_guard(on.pick: Int) {
   var state = State.free
 
   pub fn pick(value: Int) {
-    if @state is :free { return on.pick(value) }
-    if edit @state is :undecided(touch) { touch.value = value }
+    match @state {
+      :free => on.pick(value)
+      :undecided(touch) => @state = :undecided(Touch { ..touch, value })
+      :scrolling => {}
+    }
   }
 
   // These listeners come before the control's own.
@@ -26,10 +37,12 @@ pub helper scroll_guard(on.pick: Int) {
     control.on_pointermove(event => follow(event), capture: true)
     control.on_pointerup(event => lift(event, control), capture: true)
 
-    // A slider still hears a finger that's scrolling, though it has no pointer.
+    // The finger that landed here has begun to scroll.
     control.on_pointercancel(
       event => @state = if event.pointer_type == "touch" { :scrolling } else { :free }
     )
+
+    // A touch that had no pointerdown has landed during another finger's scroll.
     control.on_touchstart(
       _ => if @state is :free { @state = :scrolling },
       capture: true,

@@ -106,6 +106,31 @@ test "a scroll doesn't pause the replay, and the keys work on a slider afterward
   expect text_of(tab, "li:nth-child(3) .amount") == "99%"
 }
 
+test "a second finger that lands on a slider during a scroll doesn't set it" {
+  set_time_limit(120s)
+  tab = open_phone(375, 550)
+  tab.finger_down("Card 2 angle", 20.0, 10.0)
+  tab.finger_move("Card 2 angle", 20.0, -40.0)
+  tab.finger_down("Card 3 throttle", 20.0, 10.0, finger: 2)
+  for finger in [2, 1] { tab.finger_up(finger: finger) }
+
+  expect text_of(tab, ".amount") == "20° | 100% | 4 m/s" and tab.is_disabled("Undo")
+  tab.tap("Card 3 throttle")
+  expect tab.is_enabled("Undo")
+}
+
+// Chromium's slider picks nothing more from a finger that scrolls, so a key stands in for one that
+// does.
+test "a slider's picks are dropped for as long as a scroll from it lasts" {
+  set_time_limit(120s)
+  tab = open_phone(375, 550)
+  tab.finger_down("Card 3 throttle", 20.0, 10.0)
+  tab.finger_move("Card 3 throttle", 20.0, -40.0)
+  tab.press_in("Card 3 throttle", "left")
+  tab.finger_up()
+  expect text_of(tab, "li:nth-child(3) .amount") == "100%" and tab.is_disabled("Undo")
+}
+
 // A test's swipe doesn't glide on, so the wheel stands in for that.
 test "a finger that stops the page as it glides isn't a tap" {
   set_time_limit(120s)
