@@ -41,13 +41,13 @@ pub fn set_card(id: Int, card: Card) { change(it => it.set(id, card)) }
 pub fn move_card(from: Size, to: Size) { change(it => it.move(from, to)) }
 
 pub fn set_condition(position: Size, until: Condition) {
-  row = @plan.rows[position]
-  set_card(row.id, Card { ..row.card, until })
+  slot = @plan.slots[position]
+  set_card(slot.id, Card { ..slot.card, until })
 }
 
 pub fn slide_amount(id: Int, amount: Int) {
   position = @plan.position(id) else return
-  card = Card { ..@plan.rows[position].card, amount }
+  card = Card { ..@plan.slots[position].card, amount }
   change(it => it.set(id, card), slider: id)
 }
 

@@ -14,29 +14,29 @@ pub view Editor() {
     <Toolbar/>
     <div class="cards" key={desk.mission} tabindex="-1">
       <Sortable
-        items={desk.plan.rows}
-        id={row => row.id}
-        name={row => Text(row.card.maneuver.label)}
+        items={desk.plan.slots}
+        id={slot => slot.id}
+        name={slot => Text(slot.card.maneuver.label)}
         label="Cards"
         by_handle_only
         on.move={desk.move_card(value.from.index, value.to.index)}
       >
-        view row(row) {
-          position = desk.plan.position(row.id) else return
+        view row(slot) {
+          position = desk.plan.position(slot.id) else return
           <CardForm
-            card={row.card}
+            card={slot.card}
             position={position}
-            is_explored={row.id == explorer.card_id}
-            on.explore={explorer.open(row.id)}
-            on.edit={desk.set_card(row.id, value)}
-            on.slide={desk.slide_amount(row.id, value)}
-            on.remove={desk.remove_card(row.id)}
+            is_explored={slot.id == explorer.card_id}
+            on.explore={explorer.open(slot.id)}
+            on.edit={desk.set_card(slot.id, value)}
+            on.slide={desk.slide_amount(slot.id, value)}
+            on.remove={desk.remove_card(slot.id)}
           />
         }
       </Sortable>
-      if desk.plan.rows.is_empty() {
+      if desk.plan.slots.is_empty() {
         <p class="note">"With no cards, the boosters just fall. Add one below."</p>
-      } else if not desk.plan.rows.any(row => row.card.until == touchdown) {
+      } else if not desk.plan.slots.any(slot => slot.card.until == touchdown) {
         <p class="note">"When the last card hands over, the engine shuts down."</p>
       }
       if desk.plan.is_full() {

@@ -68,7 +68,7 @@ pub fn choose(value: Int, booster: Int?) {
 }
 
 fn begin(id: Int, setting: Setting) {
-  card = desk.plan.rows[desk.plan.position(id) else return].card
+  card = desk.plan.slots[desk.plan.position(id) else return].card
   @topic = Topic { id, setting, step: setting.first_step(card), gauge: card.until.gauge }
 }
 

@@ -6,64 +6,67 @@ pub const most_cards = 8
 
 pub type Cards = List<Card> where it.size <= most_cards
 
-pub data Row { id: Int, card: Card }
+pub data Slot { id: Int, card: Card }
 
-pub type Plan { pub readonly rows: List<Row>, next_id: Int } where rows.size <= most_cards
+pub type Plan { pub readonly slots: List<Slot>, next_id: Int } where slots.size <= most_cards
   // An id names one card, so an edit can't land on another.
-  claim every row in @rows { row.id < @next_id }
-  claim every i, a in @rows {
-    every j, b in @rows { i == j or a.id != b.id }
+  claim every slot in @slots { slot.id < @next_id }
+  claim every i, a in @slots {
+    every j, b in @slots { i == j or a.id != b.id }
   }
 
 pub fn Plan.new(cards: [Card]) -> Plan {
   require cards.size <= most_cards
   claim result.cards() == cards
 
-  Plan { rows: List.filled_by(cards.size, id => Row { id, card: cards[id] }), next_id: cards.size }
+  Plan {
+    slots: List.filled_by(cards.size, id => Slot { id, card: cards[id] }),
+    next_id: cards.size,
+  }
 }
 
-pub fn Plan.cards(self) -> List<Card> { @rows.map(row => row.card) }
+pub fn Plan.cards(self) -> List<Card> { @slots.map(slot => slot.card) }
 
-pub fn Plan.is_full(self) -> Bool { @rows.size == most_cards }
+pub fn Plan.is_full(self) -> Bool { @slots.size == most_cards }
 
-pub fn Plan.position(self, id: Int) -> Size? { @rows.find_where(row => row.id == id) }
+pub fn Plan.position(self, id: Int) -> Size? { @slots.find_where(slot => slot.id == id) }
 
 // A new card goes last, or else before the one that runs to touchdown, so that it gets a turn.
 pub fn Plan.add(edit self, card: Card) {
-  spec before = old @rows
+  spec before = old @slots
   claim if before.size == 8 {
-    @rows == before
+    @slots == before
   } else {
     any at in 0..=before.size {
-      @rows == before[..at] + [Row { id: old @next_id, card }] + before[at..]
+      @slots == before[..at] + [Slot { id: old @next_id, card }] + before[at..]
     }
   }
 
   if @is_full() { return }
-  position = @rows.find_where(row => row.card.until == touchdown) else @rows.size
-  @rows.insert(position, Row { id: @next_id, card })
+  position = @slots.find_where(slot => slot.card.until == touchdown) else @slots.size
+  @slots.insert(position, Slot { id: @next_id, card })
   @next_id += 1
 }
 
 pub fn Plan.remove(edit self, id: Int) {
-  claim @rows == (old @rows).filter(row => row.id != id)
+  claim @slots == (old @slots).filter(slot => slot.id != id)
 
-  @rows.retain(row => row.id != id)
+  @slots.retain(slot => slot.id != id)
 }
 
 pub fn Plan.set(edit self, id: Int, card: Card) {
-  claim @rows == (old @rows).map(row => if row.id == id { Row { id, card } } else { row })
+  claim @slots == (old @slots).map(slot => if slot.id == id { Slot { id, card } } else { slot })
 
   position = @position(id) else return
-  @rows[position].card = card
+  @slots[position].card = card
 }
 
 pub fn Plan.move(edit self, from: Size, to: Size) {
-  require from < @rows.size and to < @rows.size
-  spec before = old @rows
-  claim @rows.size == before.size and @rows[to] == before[from]
-  claim @rows[..to] + @rows[to + 1..] == before[..from] + before[from + 1..]
+  require from < @slots.size and to < @slots.size
+  spec before = old @slots
+  claim @slots.size == before.size and @slots[to] == before[from]
+  claim @slots[..to] + @slots[to + 1..] == before[..from] + before[from + 1..]
 
-  row = @rows.remove(from)
-  @rows.insert(to, row)
+  slot = @slots.remove(from)
+  @slots.insert(to, slot)
 }

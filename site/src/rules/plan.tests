@@ -3,7 +3,7 @@ import ./cards { Maneuver, fresh_card }
 fn plan_of(maneuvers: [Maneuver]) -> Plan { Plan(maneuvers.map(fresh_card)) }
 
 fn outline(plan: Plan) -> Text {
-  plan.rows.map(row => "{row.card.maneuver.name}{row.id}").join(" ")
+  plan.slots.map(slot => "{slot.card.maneuver.name}{slot.id}").join(" ")
 }
 
 test "a new card goes before the one that runs to touchdown" {
@@ -25,7 +25,7 @@ test "a full plan takes no more cards" {
   var plan = plan_of([])
   for _ in 0..9 { plan.add(fresh_card(:coast)) }
 
-  expect plan.rows.size == 8 and plan.is_full()
+  expect plan.slots.size == 8 and plan.is_full()
 }
 
 test "an edit follows its card after a move, and one to a card that's gone does nothing" {
