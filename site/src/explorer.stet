@@ -9,13 +9,13 @@ import ./rules/findings { findings_of }
 import ./rules/instruments { Gauge }
 import ./rules/missions { Mission }
 import ./rules/setting { Setting, Step }
-import ./rules/survey { Order, Outcome, Survey }
+import ./rules/survey { Known, Order, Survey }
 
 // `id` is the card's, which stays with it when it's moved. `gauge` is the one that it last had.
 data Topic { id: Int, setting: Setting, step: Step, gauge: Gauge }
 
 var topic: Topic? = none
-var known: List<Outcome> = []
+var known: List<Known> = []
 pub var order = Order.number
 
 pub live card_id = @topic?.id
@@ -78,14 +78,18 @@ task fly_the_rows {
   run while @next_blank is not none
 
   while @next_blank is some(row) {
-    outcome = await fly_apart(desk.mission, row.cards)
-    @known = @rows.filter_map(it => it.outcome) + [outcome]
+    flown = await fly_apart(desk.mission, row.cards)
+    @known = @known.filter(it => is_on_the_map(it)) + [flown]
   }
 }
 
+fn is_on_the_map(flown: Known) -> Bool {
+  flown.mission == desk.mission and @rows.any(row => row.cards == flown.cards)
+}
+
 // If the worker's script can't be loaded, as when the network has gone, each row takes a frame.
-fn fly_apart(mission: Mission, take cards: List<Card>) -> Outcome {
-  if await worker.run(() => Outcome(mission, cards)) is some(outcome) { return outcome }
+fn fly_apart(mission: Mission, take cards: List<Card>) -> Known {
+  if await worker.run(() => Known(mission, cards)) is some(flown) { return flown }
   _ = await Window.next_frame()
-  Outcome(mission, cards)
+  Known(mission, cards)
 }

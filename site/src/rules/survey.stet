@@ -5,29 +5,31 @@ import ./fate { Fate, fate_of }
 import ./missions { Mission }
 import ./setting { Setting, Step, is_only_change }
 
-// What came of flying a plan, without the flights. It says which plan that was, so that one which
-// was worked out before an edit can't be taken for another's.
-pub type Outcome {
+// What came of flying a plan, without the flights. The fates are in the order of the boosters'
+// numbers.
+pub data Outcome { fates: List<Fate>, score: Score }
+
+// An outcome that has been worked out. It says of which plan, so that one from before an edit can't
+// be taken for another's.
+pub type Known {
   pub readonly mission: Mission,
   pub readonly cards: List<Card>,
-  // These are in the order of the boosters' numbers.
-  pub readonly fates: List<Fate>,
-  pub readonly score: Score,
+  pub readonly outcome: Outcome,
 }
-  claim @fates.size == 20
-  claim is_what_flying_gives(@mission, @cards, @fates, @score)
+  claim @outcome.fates.size == 20
+  claim is_what_flying_gives(@mission, @cards, @outcome.fates, @outcome.score)
 
 spec fn is_what_flying_gives(mission: Mission, cards: [Card], fates: [Fate], score: Score) -> Bool {
   flown = Attempt(mission, cards)
   score == flown.score() and fates == flown.boosters.map(booster => fate_of(booster.flight))
 }
 
-pub fn Outcome.new(mission: Mission, cards: [Card]) -> Outcome {
+pub fn Known.new(mission: Mission, cards: [Card]) -> Known {
   claim result.mission == mission and result.cards == cards
 
   flown = Attempt(mission, cards)
   fates = flown.boosters.map(booster => fate_of(booster.flight))
-  Outcome { mission, cards, fates, score: flown.score() }
+  Known { mission, cards, outcome: Outcome { fates, score: flown.score() } }
 }
 
 // `position` is that of the card whose setting is varied.
@@ -43,11 +45,18 @@ pub fn Survey.card(self) -> Card { @cards[@position] }
 
 pub fn Survey.present(self) -> Int { @setting.value_in(@card()) }
 
-// `cards` is the plan with this value. A row has no outcome until that has been flown.
+// One row of the map. `cards` is the plan with this value, and the row is blank, with no outcome,
+// until that has been flown.
 pub data Row { value: Int, cards: List<Card>, outcome: Outcome? }
 
+pub fn Row.flown(self) -> read Outcome {
+  require @outcome is not none
+
+  @outcome else panic("the row is blank")
+}
+
 // Each row takes its outcome from `known`, which may hold those of any other plans too.
-pub fn Survey.rows(self, known: [Outcome]) -> List<Row> {
+pub fn Survey.rows(self, known: [Known]) -> List<Row> {
   claim result.map(row => row.value) == @setting.values_around(@card(), @step)
   claim every row in result { differs_only_by(self, row.cards, row.value) }
   claim every row in result {
@@ -65,7 +74,7 @@ pub fn Survey.rows(self, known: [Outcome]) -> List<Row> {
     cards[@position] = @setting.with_value(@card(), value)
     Row {
       value,
-      outcome: known.first_where(it => it.mission == @mission and it.cards == cards),
+      outcome: known.first_where(it => it.mission == @mission and it.cards == cards)?.outcome,
       cards,
     }
   })

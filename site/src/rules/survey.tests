@@ -6,10 +6,10 @@ test "a row is blank until its own plan has been flown in its own mission" {
   survey = first_draft_survey(:first_light, 0, :threshold, :ten)
   var other_plan = copy survey.cards
   other_plan[2].amount = 99
-  var known: List<Outcome> = [Outcome(:crosswind, survey.cards), Outcome(:first_light, other_plan)]
+  var known: List<Known> = [Known(:crosswind, survey.cards), Known(:first_light, other_plan)]
   expect survey.rows(known).all(row => row.outcome is none)
 
-  known.push(Outcome(:first_light, survey.cards))
+  known.push(Known(:first_light, survey.cards))
   [row] = survey.rows(known).filter(row => row.outcome is not none) else panic("not just one row")
   outcome = row.outcome else panic("the row is blank")
   expect row.value == 1300 and outcome.score == Score { landed: 11, spare_fuel: 1977 }
@@ -18,9 +18,9 @@ test "a row is blank until its own plan has been flown in its own mission" {
 
 test "the rows are flown from the present value outward, each of them once" {
   survey = first_draft_survey(:fumes, 1, :amount, :ten)
-  var known = List<Outcome>(), flown = List<Int>()
+  var known = List<Known>(), flown = List<Int>()
   while survey.next_blank(survey.rows(known)) is some(row) {
-    known.push(Outcome(survey.mission, row.cards))
+    known.push(Known(survey.mission, row.cards))
     flown.push(row.value)
   }
 
