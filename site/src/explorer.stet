@@ -77,14 +77,16 @@ fn begin(id: Int, setting: Setting) {
 task fly_the_rows {
   run while @next_blank is not none
 
-  while @next_blank is some(row) {
-    flown = await fly_apart(desk.mission, row.cards)
-    @known = @known.filter(it => is_on_the_map(it)) + [flown]
+  while @open_survey is some(survey) and @next_blank is some(row) {
+    flown = await fly_apart(survey.mission, survey.cards_with(row.value))
+    @known = known_on_the_map() + [flown]
   }
 }
 
-fn is_on_the_map(flown: Known) -> Bool {
-  flown.mission == desk.mission and @rows.any(row => row.cards == flown.cards)
+fn known_on_the_map() -> List<Known> {
+  survey = @open_survey else return []
+  plans = @rows.map(row => survey.cards_with(row.value))
+  @known.filter(it => it.mission == survey.mission and plans.has(it.cards))
 }
 
 // If the worker's script can't be loaded, as when the network has gone, each row takes a frame.

@@ -6,11 +6,7 @@ fn rows_of(scores: [(Int, Int)]) -> List<Row> {
   List.filled_by(scores.size, row => {
     (landed, spare_fuel) = scores[row]
     fates = List.filled_by(20, i => if i < landed { Fate.landed } else { Fate.skidded })
-    Row {
-      value: 10 * row,
-      cards: [],
-      outcome: Outcome { fates, score: Score { landed, spare_fuel } },
-    }
+    Row { value: 10 * row, outcome: Outcome { fates, score: Score { landed, spare_fuel } } }
   })
 }
 
@@ -53,7 +49,7 @@ test "the findings wait for the last row" {
   var known = List<Known>()
   while lean.next_blank(lean.rows(known)) is some(row) {
     expect findings_of(lean, lean.rows(known)) is none
-    known.push(Known(lean.mission, row.cards))
+    known.push(Known(lean.mission, lean.cards_with(row.value)))
   }
 
   expect known.size == 2 and findings_of(lean, lean.rows(known))?.best == 20

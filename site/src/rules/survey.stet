@@ -1,4 +1,5 @@
 // A survey flies a plan once for each of a setting's values, and its rows make the map.
+import fields
 import ./attempt { Attempt, Score }
 import ./cards { Card }
 import ./fate { Fate, fate_of }
@@ -45,9 +46,18 @@ pub fn Survey.card(self) -> Card { @cards[@position] }
 
 pub fn Survey.present(self) -> Int { @setting.value_in(@card()) }
 
-// One row of the map. `cards` is the plan with this value, and the row is blank, with no outcome,
-// until that has been flown.
-pub data Row { value: Int, cards: List<Card>, outcome: Outcome? }
+// The plan, with this value for the setting.
+pub fn Survey.cards_with(self, value: Int) -> List<Card> {
+  require @setting.allows(@card(), value)
+
+  var cards = @cards
+  cards[@position] = @setting.with_value(@card(), value)
+  cards
+}
+
+// One row of the map. It's blank, with no outcome, until the plan has been flown with its value.
+pub data Row { value: Int, outcome: Outcome? }
+pub Row is fields.Fields
 
 pub fn Row.flown(self) -> read Outcome {
   require @outcome is not none
@@ -58,24 +68,23 @@ pub fn Row.flown(self) -> read Outcome {
 // Each row takes its outcome from `known`, which may hold those of any other plans too.
 pub fn Survey.rows(self, known: [Known]) -> List<Row> {
   claim result.map(row => row.value) == @setting.values_around(@card(), @step)
-  claim every row in result { differs_only_by(self, row.cards, row.value) }
+  claim every row in result { differs_only_by(self, @cards_with(row.value), row.value) }
   claim every row in result {
     if row.outcome is some(it) {
-      is_what_flying_gives(@mission, row.cards, it.fates, it.score)
+      is_what_flying_gives(@mission, @cards_with(row.value), it.fates, it.score)
     }
   }
 
   claim every row in result {
-    (row.outcome is none) == not known.any(it => it.mission == @mission and it.cards == row.cards)
+    (row.outcome is none)
+      == not known.any(it => it.mission == @mission and it.cards == @cards_with(row.value))
   }
 
   @setting.values_around(@card(), @step).map(value => {
-    var cards = @cards
-    cards[@position] = @setting.with_value(@card(), value)
+    cards = @cards_with(value)
     Row {
       value,
       outcome: known.first_where(it => it.mission == @mission and it.cards == cards)?.outcome,
-      cards,
     }
   })
 }

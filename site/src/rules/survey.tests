@@ -20,7 +20,7 @@ test "the rows are flown from the present value outward, each of them once" {
   survey = first_draft_survey(:fumes, 1, :amount, :ten)
   var known = List<Known>(), flown = List<Int>()
   while survey.next_blank(survey.rows(known)) is some(row) {
-    known.push(Known(survey.mission, row.cards))
+    known.push(Known(survey.mission, survey.cards_with(row.value)))
     flown.push(row.value)
   }
 
