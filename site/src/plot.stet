@@ -2,6 +2,7 @@
 import ./rules/flight { Flight, Sample }
 import ./rules/instruments { Gauge, ticks_per_second }
 import ./rules/landing { Limit }
+import ./rules/tenths { Tenths }
 
 pub const width = 240.0
 pub const height = 40.0
@@ -16,17 +17,17 @@ pub fn Channel.label(self) -> Str {
   }
 }
 
-pub fn Channel.read_from(self, sample: Sample) -> Int {
+pub fn Channel.read_from(self, sample: Sample) -> Tenths {
   match self {
     :gauge(gauge) => sample.readings.on(gauge)
-    :throttle => sample.throttle()
+    :throttle => Tenths.of_whole(sample.throttle())
   }
 }
 
-pub fn Channel.show(self, reading: Int) -> Text {
+pub fn Channel.show(self, reading: Tenths) -> Text {
   match self {
     :gauge(gauge) => gauge.show(reading)
-    :throttle => "{reading}%"
+    :throttle => "{reading.whole_down()}%"
   }
 }
 
@@ -52,14 +53,14 @@ pub fn Span.tick_at(self, share: F64) -> Int {
 pub type Plot {
   channel: Channel,
   span: Span,
-  pub readonly low: Int,
-  pub readonly high: Int,
+  pub readonly low: Tenths,
+  pub readonly high: Tenths,
   pub readonly limit: Limit?,
 }
 
 // The scale always includes zero and the limit, and all that these flights read within the span.
 pub fn Plot.new(channel: Channel, span: Span, flights: [Flight], limit: Limit?) -> Plot {
-  high = if channel == :throttle { 100 } else { 10 * (limit?.most else 1) }
+  high = Tenths.of_whole(if channel == :throttle { 100 } else { limit?.most else 1 })
   var plot = Plot { channel, span, low: 0, high, limit }
   for flight in flights {
     for tick in span.from..=span.to {
@@ -74,7 +75,7 @@ pub fn Plot.new(channel: Channel, span: Span, flights: [Flight], limit: Limit?) 
 
 pub fn Plot.x(self, tick: Int) -> F64 { (width * @span.share(tick)).round_to(1) }
 
-pub fn Plot.y(self, reading: Int) -> F64 {
+pub fn Plot.y(self, reading: Tenths) -> F64 {
   share = F64(reading - @low) / F64(@high - @low)
   (height - margin - share * (height - 2.0 * margin)).round_to(1)
 }
@@ -82,7 +83,7 @@ pub fn Plot.y(self, reading: Int) -> F64 {
 // The `points` of an SVG polyline.
 pub fn Plot.points(self, samples: [Sample]) -> Text {
   samples
-    .filter(sample => @span.from <= sample.readings.clock <= @span.to)
-    .map(sample => "{@x(sample.readings.clock)},{@y(@channel.read_from(sample))}")
+    .filter(sample => @span.from <= sample.readings.tick() <= @span.to)
+    .map(sample => "{@x(sample.readings.tick())},{@y(@channel.read_from(sample))}")
     .join(" ")
 }

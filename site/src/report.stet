@@ -35,7 +35,7 @@ pub view Report(booster: Booster) {
     </button>
   </header>
   <p class="conditions">
-    "Wind {wording.wind(descent.wind)} m/s · Fuel {Gauge.fuel.show_whole(descent.fuel / 10)} · Swell {descent.swell.to_fixed(1)} m"
+    "Wind {wording.wind(descent.wind)} m/s · Fuel {Gauge.fuel.show_whole(descent.fuel.whole_down())} · Swell {descent.swell.to_fixed(1)} m"
   </p>
   <Limits touchdown={booster.flight.touchdown()}/>
   <Verdict flight={booster.flight} blame={replay.blame}/>

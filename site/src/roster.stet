@@ -23,7 +23,7 @@ fn entry_for(booster: Booster, tick: Int) -> Entry {
   Entry {
     number: booster.number,
     wind: booster.descent.wind,
-    fuel: booster.descent.fuel / 10,
+    fuel: booster.descent.fuel.whole_down(),
     swell: booster.descent.swell,
     result: if is_down { fate_of(booster.flight).label } else { "In the air" },
     is_down,

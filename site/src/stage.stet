@@ -3,7 +3,7 @@ import browser
 import icons { Icon }
 import ./finger { scroll_guard }
 import ./replay
-import ./rules/instruments { Gauge }
+import ./rules/instruments { show_time }
 import ./rules/missions { fleet_size }
 import ./sky/camera { Shot }
 import ./sky/sky { Sky }
@@ -60,14 +60,14 @@ view Transport() {
     <input
       type="range"
       aria-label="Flight time"
-      aria-valuetext={Gauge.clock.show(replay.clock)}
+      aria-valuetext={show_time(replay.clock)}
       min="0"
       max={replay.length}
       value={replay.tick}
       on.mount={@slider.watch(element)}
       on.input={@slider.pick(value)}
     />
-    <span class="clock">{Gauge.clock.show(replay.clock)}</span>
+    <span class="clock">{show_time(replay.clock)}</span>
     <div class="segmented" role="group" aria-label="Replay speed">
       for speed in replay.speeds {
         <button

@@ -7,7 +7,7 @@ import ./replay
 import ./rules/cards { Card }
 import ./rules/diagnosis { Rerun }
 import ./rules/flight { Flight }
-import ./rules/instruments { Gauge }
+import ./rules/instruments { Gauge, show_time }
 import ./rules/landing { Limit }
 
 // The clock needs no strip, since it's what they're all drawn against.
@@ -52,13 +52,13 @@ pub view Traces(cards: [Card], flight: Flight, rerun: Rerun?) {
       </p>
       <Strip cards={cards} flight={flight} rerun={rerun} channel={channel} span={@span}/>
     }
-    <span class="label now">"at {Gauge.clock.show(min(replay.tick, flight.end()))}"</span>
+    <span class="label now">"at {show_time(min(replay.tick, flight.end()))}"</span>
     <p class="axis">
       <span>
-        if @span.from == 0 { "0 s" } else { {Gauge.clock.show(@span.from)} }
+        if @span.from == 0 { "0 s" } else { {show_time(@span.from)} }
       </span>
       <span>"drag to replay"</span>
-      <span>{Gauge.clock.show(@span.to)}</span>
+      <span>{show_time(@span.to)}</span>
     </p>
   </div>
   if @is_ending_only {
@@ -123,7 +123,9 @@ view Strip(cards: [Card], flight: Flight, rerun: Rerun?, channel: Channel, span:
         <circle cx={@scale.x(tick)} cy={@scale.y(channel.read_from(flight.at(tick)))} r="2.5"/>
       }
     }
-    if @scale.limit is some(limit) { <LimitLine limit={limit} y={@scale.y(limit.most * 10)}/> }
+    if @scale.limit is some(limit) {
+      <LimitLine limit={limit} y={@scale.y(limit.in_tenths())}/>
+    }
     <Cursor scale={@scale} end={flight.end()}/>
   </svg>
   <p class="scale">

@@ -4,7 +4,7 @@ import ./rules/fate { fate_of }
 import ./rules/findings { Summary }
 import ./rules/flight { Flight }
 import ./rules/incidents { Incident }
-import ./rules/instruments { Gauge }
+import ./rules/instruments { Gauge, show_time }
 import ./rules/missions { fleet_size }
 import ./rules/offer { Offer }
 import ./rules/survey { Survey }
@@ -14,14 +14,14 @@ pub fn wind(speed: F64) -> Text {
 }
 
 pub fn safely_down(flight: Flight) -> Text {
-  "Down in {Gauge.clock.show(flight.end())}, with {Gauge.fuel.show(flight.touchdown().fuel)} left"
+  "Down in {show_time(flight.end())}, with {Gauge.fuel.show(flight.touchdown().fuel)} left"
 }
 
 pub fn headline(flight: Flight, blame: Blame) -> Text {
   card = blame.rerun.card
   was = flight.handover(card) else return "Card {card + 1} was too late: it never handed over"
   better = blame.rerun.flight.handover(card) else return "Card {card + 1} handed over too early"
-  "Card {card + 1} handed over {Gauge.clock.show((Int(was) - Int(better)).abs())} too {blame.timing.name}"
+  "Card {card + 1} handed over {show_time((Int(was) - Int(better)).abs())} too {blame.timing.name}"
 }
 
 pub fn remedy(blame: Blame) -> Text {
@@ -71,12 +71,13 @@ pub fn advice(flight: Flight, incidents: [Incident]) -> Text {
 pub fn hand_over(offered: Offer?) -> Text {
   what = offered else return "The replay is playing. Pause it, or drag along a trace."
   match what {
-    :ready(it) => "Card {it.card + 1} will hand over at {Gauge.clock.show(it.tick)}, with {it.until.describe()}."
+    :ready(it) =>
+      "Card {it.card + 1} will hand over at {show_time(it.tick)}, with {it.until.describe()}."
     :not_flown => "The plan in the editor isn't the one that was flown. Fly it first."
     :down => "This booster is down. Go to an earlier moment."
     :out_of_cards => "This booster's cards have run out. Go to an earlier moment."
     :out_of_range(card, gauge) => "Card {card + 1}'s threshold would be outside its range, {gauge.least} to {gauge.show_whole(gauge.most)}."
-    :sooner(it) => "Card {it.card + 1} would hand over sooner, at {Gauge.clock.show(it.tick)}, with {it.until.describe()}."
+    :sooner(it) => "Card {it.card + 1} would hand over sooner, at {show_time(it.tick)}, with {it.until.describe()}."
   }
 }
 

@@ -76,7 +76,7 @@ pub Score is Ordered
 pub Score is Json
 
 pub fn Attempt.score(self) -> Score {
-  spec fuel = @boosters.sum(it => if is_safe(it) { it.flight.touchdown().fuel } else { 0 })
+  spec fuel = @boosters.sum(it => if is_safe(it) { Int(it.flight.touchdown().fuel) } else { 0 })
   claim result.landed == @boosters.count(is_safe)
   claim result.spare_fuel == if result.landed == 0 { 0 } else { fuel / (10 * result.landed) }
 
@@ -84,5 +84,6 @@ pub fn Attempt.score(self) -> Score {
     if booster.flight.has_landed { some(booster.flight.touchdown().fuel) } else { none }
   })
 
-  Score { landed: fuel_left.size, spare_fuel: fuel_left.sum() / max(fuel_left.size, 1) / 10 }
+  mean = fuel_left.sum() / max(fuel_left.size, 1)
+  Score { landed: fuel_left.size, spare_fuel: mean.whole_down() }
 }

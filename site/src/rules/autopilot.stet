@@ -1,7 +1,7 @@
 // Turns the card that's in control into a throttle and a tilt, going only by the instruments.
 import ./cards { Aim, Card }
 import ./engine { Throttle, least_throttle }
-import ./instruments { Readings, from_tenths }
+import ./instruments { Readings }
 import ./physics { full_acceleration, gravity }
 
 // Descend is for fine control. It takes a Burn to stop a booster that's falling fast.
@@ -27,10 +27,10 @@ pub fn command(card: Card, readings: Readings) -> Command {
 }
 
 fn steer(aim: Aim, readings: Readings, most_degrees: Int) -> F64 {
-  drift = from_tenths(readings.drift)
+  drift = readings.drift.units()
   tilt = match aim {
     :upright => 0.0
-    :barge => -(from_tenths(readings.offset) + drift * look_ahead) * degrees_per_meter
+    :barge => -(readings.offset.units() + drift * look_ahead) * degrees_per_meter
     :against_drift => -drift * degrees_per_drift
   }
 
@@ -38,7 +38,7 @@ fn steer(aim: Aim, readings: Readings, most_degrees: Int) -> F64 {
 }
 
 fn throttle_to_hold(fall_speed: Int, readings: Readings) -> Throttle {
-  excess = from_tenths(readings.fall_speed) - F64(fall_speed)
+  excess = readings.fall_speed.units() - F64(fall_speed)
   percent = 100.0 * (gravity + 2.0 * excess) / full_acceleration(readings.fuel)
   percent.round().to_int_clamped(least_throttle, most_descend_throttle)
 }

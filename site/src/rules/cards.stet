@@ -2,6 +2,7 @@
 import json { Json }
 import ./engine { least_throttle }
 import ./instruments { Gauge, Readings }
+import ./tenths { Tenths }
 
 // A card's amount is an angle, a throttle or a fall speed, from `least` to `most`.
 pub table Maneuver | label: Str | unit: Str | least: Int     | most: Int {
@@ -42,10 +43,10 @@ pub const touchdown = at_most(:altitude, 0)
 pub fn Condition.is_true_of(self, readings: Readings) -> Bool {
   claim result == holds(self, readings)
 
-  reading = readings.on(@gauge)
+  (reading, threshold) = (readings.on(@gauge), Tenths.of_whole(@threshold))
   match @comparison {
-    :at_most => reading <= @threshold * 10
-    :at_least => reading >= @threshold * 10
+    :at_most => reading <= threshold
+    :at_least => reading >= threshold
   }
 }
 
@@ -62,7 +63,7 @@ pub spec fn holds(condition: Condition, readings: Readings) -> Bool {
     :clock => readings.clock
   }
 
-  excess = tenths - 10 * condition.threshold
+  excess = Int(tenths) - 10 * condition.threshold
   if condition.comparison == :at_most { excess <= 0 } else { excess >= 0 }
 }
 

@@ -169,6 +169,6 @@ table step_after(moved: Int) -> Int {
 // distance of kilometers from drowning out the other three.
 fn miss(flight: Flight) -> F64 {
   Limit.all.sum(limit => {
-    max(F64(flight.touchdown().on(limit.gauge)) / F64(limit.most * 10), 1.0).ln()
+    max(F64(flight.touchdown().on(limit.gauge)) / F64(limit.in_tenths()), 1.0).ln()
   })
 }

@@ -1,16 +1,17 @@
 // The engine and its tank. A booster's thrust comes only from the fuel that `run` says it burned.
+import ./tenths { Tenths }
 
 pub type Throttle = Int where 0 <= it <= 100
 
 // Fuel is counted in tenths of a kilogram, as its gauge is.
-pub type Fuel = Int where it >= 0
+pub type Fuel = Tenths where it >= 0
 pub type Restarts = Int where it >= 0
 
 // The engine can't be kept alight on less than this.
 pub const least_throttle = 25
 
 // Each percent of throttle burns this much in a tick, so full throttle takes 300 kg a second.
-pub const fuel_per_percent = 3
+pub const fuel_per_percent = Tenths(3)
 
 // The engine has already flown the launch, so every ignition on the way down is a restart.
 pub type Engine {

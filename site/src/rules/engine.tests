@@ -1,5 +1,5 @@
-fn burns(fuel: Fuel, restarts: Restarts, throttles: [Throttle]) -> List<Int> {
-  var engine = Engine(fuel, restarts), burned = List<Int>()
+fn burns(fuel: Fuel, restarts: Restarts, throttles: [Throttle]) -> List<Fuel> {
+  var engine = Engine(fuel, restarts), burned = List<Fuel>()
   for throttle in throttles { burned.push(engine.run(throttle)) }
 
   burned

@@ -1,6 +1,7 @@
 // How a flight ended, in words.
 import ./flight { Flight }
 import ./landing { Limit, deck_reach }
+import ./tenths { Tenths }
 
 pub table Fate | label: Str {
   landed       | "Landed"
@@ -23,7 +24,7 @@ pub fn fate_of(flight: Flight) -> Fate {
   claim if last.altitude <= 0 { (result == :splashed) == (not -450 <= last.offset <= 450) }
 
   if flight.has_landed { return :landed }
-  if flight.touchdown().on(:distance) > deck_reach * 10 { return :splashed }
+  if flight.touchdown().on(:distance) > Tenths.of_whole(deck_reach) { return :splashed }
 
   // A flight that breaks no limit and isn't a landing ran out of time, and is given up to the sea.
   broken =

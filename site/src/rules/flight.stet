@@ -6,6 +6,7 @@ import ./engine { Engine, Fuel, fuel_per_percent }
 import ./instruments { Gauge, Readings, ticks_per_second }
 import ./landing { is_landing, is_safe_on, is_safe_touchdown, is_touching, rounding_is_fair }
 import ./physics { Body, Descent, are_true_of, read_instruments }
+import ./tenths { Tenths }
 
 // A booster runs dry and falls long before this. It's here so that every flight plainly ends.
 pub const last_tick = Gauge.clock.most * ticks_per_second
@@ -36,7 +37,7 @@ pub spec fn keeps_to_its_cards(flight: Flight, cards: [Card]) -> Bool {
 }
 
 // The engine never burns without fuel, or exceeds its restarts.
-pub spec fn keeps_to_its_engine(flight: Flight, fuel: Int, restarts: Int) -> Bool {
+pub spec fn keeps_to_its_engine(flight: Flight, fuel: Tenths, restarts: Int) -> Bool {
   (every sample in flight.samples { sample.burned <= sample.readings.fuel })
     and flight.samples.sum(sample => sample.burned) == fuel - flight.touchdown().fuel
     and flight.touchdown().fuel >= 0
@@ -148,7 +149,7 @@ spec fn is_obeyed(cards: [Card], descent: Descent, samples: [Sample], tick: Int)
   card = cards[phase]
   not is_refused
     and burned > 0
-    and (card.maneuver != :burn or burned == min(3 * card.amount, readings.fuel))
+    and (card.maneuver != :burn or Int(burned) == min(3 * card.amount, Int(readings.fuel)))
 }
 
 // Counts the ticks that burn fuel when the tick before didn't.
@@ -166,7 +167,7 @@ spec fn is_read_truly(cards: [Card], descent: Descent, samples: [Sample], tick: 
   require 0 <= tick < samples.size
 
   readings = samples[tick].readings
-  readings.clock == tick
+  Int(readings.clock) == tick
     and readings.fuel == descent.fuel - samples[..tick].sum(sample => sample.burned)
     and are_true_of(
       readings,

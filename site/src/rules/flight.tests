@@ -52,8 +52,8 @@ test "a booster that runs dry falls the rest of the way" {
 }
 
 test "the last drop in the tank gives only its own share of thrust" {
-  fall_speeds = [0, 30, 150, 300].map(fuel => {
-    fly([burn(100, :upright, touchdown)], Descent { ..from_a_hover, fuel })
+  fall_speeds = [0, 30, 150, 300].map(tenths => {
+    fly([burn(100, :upright, touchdown)], Descent { ..from_a_hover, fuel: Tenths(tenths) })
       .at(1).readings.fall_speed
   })
 

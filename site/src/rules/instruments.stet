@@ -1,20 +1,26 @@
 // What a booster knows about itself. The cards, the landing limits and the traces all go by these
 // whole numbers, so the figure that a person reads is the very one that was judged.
+import ./tenths { Tenths }
 
 pub const ticks_per_second = 10
+
+// A tick is a tenth of a second, so the clock's reading counts them.
+pub fn clock_at(tick: Int) -> Tenths { Tenths(tick) }
+
+pub fn Readings.tick(self) -> Int { Int(@clock) }
 
 // Each reading is in tenths of its gauge's unit, and is measured from the booster's own deck.
 // Sideways readings are positive to the right.
 pub data Readings {
-  clock: Int = 0,
-  altitude: Int = 0,
-  fall_speed: Int = 0,
+  clock: Tenths = 0,
+  altitude: Tenths = 0,
+  fall_speed: Tenths = 0,
   // The height at which a full burn, begun now, would stop the fall.
-  braking_room: Int = 0,
-  offset: Int = 0,
-  drift: Int = 0,
-  tilt: Int = 0,
-  fuel: Int = 0,
+  braking_room: Tenths = 0,
+  offset: Tenths = 0,
+  drift: Tenths = 0,
+  tilt: Tenths = 0,
+  fuel: Tenths = 0,
 }
 
 // A condition on a gauge can name any whole number from `least` to `most`, and starts at `usual`.
@@ -30,7 +36,7 @@ pub table Gauge | label: Str     | unit: Str | least: Int | most: Int | usual: I
 }
 
 // A gauge shows how far, how fast or how tilted, whichever side that's to.
-pub fn Readings.on(self, gauge: Gauge) -> Int {
+pub fn Readings.on(self, gauge: Gauge) -> Tenths {
   match gauge {
     :altitude => @altitude
     :fall_speed => @fall_speed
@@ -43,28 +49,11 @@ pub fn Readings.on(self, gauge: Gauge) -> Int {
   }
 }
 
-// This rounds away from zero, so rounding never brings a booster inside a limit, and the altitude
-// only reads zero on contact.
-pub fn to_tenths(value: F64) -> Int {
-  claim is_reading_of(result, value)
-
-  size = (value.abs() * 10.0).ceil().to_int() else panic("a reading isn't finite")
-  if value < 0.0 { -size } else { size }
-}
-
-// A true reading is its value in tenths, with any fraction rounded away from zero.
-pub spec fn is_reading_of(tenths: Int, value: F64) -> Bool {
-  size = (value.abs() * 10.0).ceil().to_int() else return false
-  tenths == (if value < 0.0 { -size } else { size })
-}
-
-pub fn from_tenths(tenths: Int) -> F64 { F64(tenths) / 10.0 }
-
 // Writes a reading, as in "1,204.5 m".
-pub fn Gauge.show(self, tenths: Int) -> Text {
-  sign = if tenths < 0 { "-" } else { "" }
-  @with_unit("{sign}{(tenths.abs() / 10).with_commas()}.{tenths.abs() % 10}")
-}
+pub fn Gauge.show(self, reading: Tenths) -> Text { @with_unit(reading.with_commas()) }
+
+// Writes a moment or a number of ticks, as in "21.0 s".
+pub fn show_time(ticks: Int) -> Text { Gauge.clock.show(clock_at(ticks)) }
 
 // Writes a threshold or a limit, as in "1,200 m".
 pub fn Gauge.show_whole(self, units: Int) -> Text { @with_unit(units.with_commas()) }

@@ -13,10 +13,6 @@ test "each gauge shows its own reading, and only the vertical ones can be negati
   expect Gauge.all.map(gauge => readings.on(gauge)) == [1, -2, -3, 4, 5, 6, 7, 8]
 }
 
-test "readings round away from zero" {
-  expect [0.0, 0.001, 5.0, 5.01, -5.01].map(to_tenths) == [0, 1, 50, 51, -51]
-}
-
 test "readings are written with their units" {
   expect Gauge.altitude.show(12045) == "1,204.5 m"
   expect Gauge.fall_speed.show(-3) == "-0.3 m/s"

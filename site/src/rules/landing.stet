@@ -1,12 +1,13 @@
 // What counts as a landing.
 import ./instruments { Gauge, Readings }
 import ./physics { Body, are_true_of }
+import ./tenths { Tenths }
 
 // The deck runs this many meters to each side. Only its middle part counts for a landing.
 pub const deck_reach = 45
 
 // The limits are in the order in which they explain a loss: a booster that's far off the mark is
-// reported as that, however fast it was falling.
+// reported as that, however fast it was falling. `most` is in whole units of the gauge.
 pub table Limit | gauge: Gauge | most: Int {
   position      | :distance    | 25
   fall_speed    | :fall_speed  | 5
@@ -14,7 +15,9 @@ pub table Limit | gauge: Gauge | most: Int {
   tilt          | :tilt        | 5
 }
 
-pub fn Limit.is_met(self, readings: Readings) -> Bool { readings.on(@gauge) <= @most * 10 }
+pub fn Limit.in_tenths(self) -> Tenths { Tenths.of_whole(@most) }
+
+pub fn Limit.is_met(self, readings: Readings) -> Bool { readings.on(@gauge) <= @in_tenths() }
 
 pub fn is_touching(readings: Readings) -> Bool { readings.altitude <= 0 }
 

@@ -4,6 +4,7 @@ import random
 import ./cards { Card, at_most, burn, coast, descend, lean, touchdown }
 import ./engine { Restarts }
 import ./physics { Body, Descent, wind_at }
+import ./tenths { Tenths }
 
 pub const fleet_size = 20
 
@@ -87,7 +88,7 @@ pub fn Mission.descents(self) -> List<Descent> {
     // A booster has been falling through its wind for a while, and so is already carried by it.
     vx = start.vx + wind_at(winds[i], start.y)
     descents.push(Descent {
-      fuel: loads[i].to_int_clamped(0, 9000) * 10,
+      fuel: Tenths.of_whole(loads[i].to_int_clamped(0, 9000)),
       restarts: @restarts,
       start: Body { ..start, vx, vy: start.vy + 30.0 * (rng.float() - 0.5) },
       wind: winds[i],

@@ -66,8 +66,8 @@ fn moved_to(condition: Condition, readings: Readings) -> Condition? {
 
   gauge = condition.gauge
   threshold = match condition.comparison {
-    :at_most => readings.on(gauge).ceil_div(10)
-    :at_least => readings.on(gauge).floor_div(10)
+    :at_most => readings.on(gauge).whole_up()
+    :at_least => readings.on(gauge).whole_down()
   }
 
   if gauge.least <= threshold <= gauge.most { Condition { ..condition, threshold } } else { none }
@@ -75,7 +75,7 @@ fn moved_to(condition: Condition, readings: Readings) -> Condition? {
 
 // The readings meet the condition, with less than a whole unit to spare.
 spec fn is_tightest(until: Condition, readings: Readings) -> Bool {
-  holds(until, readings) and -10 < readings.on(until.gauge) - 10 * until.threshold < 10
+  holds(until, readings) and -10 < Int(readings.on(until.gauge)) - 10 * until.threshold < 10
 }
 
 // An attempt's flights are those of `fly`, so this is what the booster does in the next one.

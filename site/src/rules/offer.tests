@@ -2,6 +2,7 @@ import ./cards { Comparison, at_least, at_most, burn, coast, lean }
 import ./flight { Flight }
 import ./missions { Mission }
 import ./solutions { solution }
+import ./tenths { Tenths }
 
 fn first_light_offer(cards: [Card], tick: Size) -> Offer {
   offer_at(cards, Attempt(:first_light, cards), 1, tick)
@@ -9,7 +10,7 @@ fn first_light_offer(cards: [Card], tick: Size) -> Offer {
 
 test "a reading is rounded up for at most and down for at least, on either side of zero" {
   for (tenths, up, down) in [(138, 14, 13), (130, 13, 13), (-1, 0, -1), (-138, -13, -14)] {
-    readings = Readings { fall_speed: tenths }
+    readings = Readings { fall_speed: Tenths(tenths) }
     expect moved_to(at_most(:fall_speed, 99), readings) == at_most(:fall_speed, up)
     expect moved_to(at_least(:fall_speed, 99), readings) == at_least(:fall_speed, down)
   }
@@ -58,7 +59,7 @@ fn plain_offer(cards: [Card], flight: Flight, tick: Size) -> Offer {
   if tick >= flight.end() { return :down }
   card = flight.at(tick).phase
   Condition { gauge, comparison, .. } = cards.get(card)?.until else return :out_of_cards
-  reading = flight.at(tick).readings.on(gauge)
+  reading = Int(flight.at(tick).readings.on(gauge))
   for threshold in gauge.least..=gauge.most {
     spare = if comparison == :at_most { 10 * threshold - reading } else { reading - 10 * threshold }
     if not (0 <= spare < 10) { continue }

@@ -2,7 +2,8 @@
 // leaning one way always pushes the booster that way, whether the air or the engine does the work.
 import math { tau }
 import ./engine { Fuel, Restarts }
-import ./instruments { Readings, from_tenths, is_reading_of, ticks_per_second, to_tenths }
+import ./instruments { Readings, clock_at, ticks_per_second }
+import ./tenths { Tenths, is_reading_of }
 
 pub const gravity = 9.81
 const tick_seconds = 1.0 / F64(ticks_per_second)
@@ -46,11 +47,11 @@ pub fn wind_at(sea_level_wind: F64, height: F64) -> F64 {
   sea_level_wind * (1.0 + min(height, 3000.0) / 1500.0)
 }
 
-fn mass(fuel: Int) -> F64 { dry_mass + from_tenths(fuel) }
+fn mass(fuel: Tenths) -> F64 { dry_mass + fuel.units() }
 
-fn thrust(burned: Int) -> F64 { from_tenths(burned) / tick_seconds * exhaust_speed }
+fn thrust(burned: Tenths) -> F64 { burned.units() / tick_seconds * exhaust_speed }
 
-pub fn full_acceleration(fuel: Int) -> F64 { thrust(100 * engine.fuel_per_percent) / mass(fuel) }
+pub fn full_acceleration(fuel: Tenths) -> F64 { thrust(100 * engine.fuel_per_percent) / mass(fuel) }
 
 pub fn Body.turn_toward(edit self, tilt: F64) {
   @tilt += (tilt - @tilt).clamp(-turn_per_tick, turn_per_tick)
@@ -70,20 +71,20 @@ pub fn Body.advance(edit self, sea_level_wind: F64, fuel: Fuel, burned: Fuel) {
 }
 
 pub fn read_instruments(descent: Descent, body: Body, tick: Int, fuel: Fuel) -> Readings {
-  claim result.clock == tick and result.fuel == fuel
+  claim Int(result.clock) == tick and result.fuel == fuel
   claim are_true_of(result, body, descent.deck_at(F64(tick) * tick_seconds))
 
   deck = descent.deck_at(F64(tick) * tick_seconds)
   altitude = max(body.y - deck.y, 0.0)
   fall_speed = deck.vy - body.vy
   Readings {
-    clock: tick,
-    altitude: to_tenths(altitude),
-    fall_speed: to_tenths(fall_speed),
-    braking_room: to_tenths(altitude - braking_distance(fall_speed, fuel)),
-    offset: to_tenths(body.x - deck.x),
-    drift: to_tenths(body.vx - deck.vx),
-    tilt: to_tenths(body.tilt),
+    clock: clock_at(tick),
+    altitude: Tenths.measure(altitude),
+    fall_speed: Tenths.measure(fall_speed),
+    braking_room: Tenths.measure(altitude - braking_distance(fall_speed, fuel)),
+    offset: Tenths.measure(body.x - deck.x),
+    drift: Tenths.measure(body.vx - deck.vx),
+    tilt: Tenths.measure(body.tilt),
     fuel,
   }
 }

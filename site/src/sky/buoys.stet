@@ -3,6 +3,7 @@
 import browser
 import ../colors
 import ../rules/attempt { Booster }
+import ../rules/tenths { Tenths }
 import ./camera { Point }
 import ./fleet { Scene }
 import ./rocket
@@ -25,7 +26,9 @@ fn buoy_of(scene: Scene, booster: Booster) -> Point {
   }
 }
 
-fn order_of(booster: Booster) -> (Int, Int) { (booster.flight.touchdown().offset, booster.number) }
+fn order_of(booster: Booster) -> (Tenths, Int) {
+  (booster.flight.touchdown().offset, booster.number)
+}
 
 // The number of the booster that a click at a point selects. Buoys are drawn over splashes.
 pub fn booster_at(scene: Scene, point: Point) -> Int? {

@@ -1,7 +1,7 @@
 // Where things go on the canvas. Each booster is placed by its own readings, so the one barge
 // that's drawn stands for all twenty decks.
 import ../rules/attempt { Attempt }
-import ../rules/instruments { Readings, from_tenths }
+import ../rules/instruments { Readings }
 
 // The pixels below the deck, and the meters above the highest booster's feet.
 const sea_depth = 104.0
@@ -34,8 +34,8 @@ pub fn frame_for(shot: Shot, attempt: Attempt, tick: Size) -> Frame {
 }
 
 fn Frame.include(edit self, readings: Readings) {
-  x = from_tenths(readings.offset)
-  altitude = from_tenths(readings.altitude)
+  x = readings.offset.units()
+  altitude = readings.altitude.units()
   margin = 35.0 + 0.12 * x.abs() + 0.06 * altitude
   @left = min(@left, min(x, 0.0) - margin)
   @right = max(@right, max(x, 0.0) + margin)
@@ -70,7 +70,7 @@ pub fn Camera.project(self, x: F64, altitude: F64) -> Point {
 }
 
 pub fn Camera.place(self, readings: Readings) -> Point {
-  @project(from_tenths(readings.offset), from_tenths(readings.altitude))
+  @project(readings.offset.units(), readings.altitude.units())
 }
 
 // From far off, boosters are drawn larger than life.

@@ -4,7 +4,6 @@ import ../colors
 import ../rules/attempt { Attempt, Booster }
 import ../rules/fate { fate_of }
 import ../rules/flight { Flight }
-import ../rules/instruments { from_tenths }
 import ./camera { Camera, Point, mix }
 import ./endings { Rings }
 import ./rocket { Pose }
@@ -97,8 +96,8 @@ pub fn Scene.pose_of(self, booster: Booster) -> Pose {
   Pose {
     feet: Point { x: mix(from.x, to.x, share), y: mix(from.y, to.y, share) },
     scale: @camera.sprite_scale(),
-    tilt: mix(from_tenths(now.readings.tilt), from_tenths(next.tilt), share),
+    tilt: mix(now.readings.tilt.units(), next.tilt.units(), share),
     thrust: F64(now.throttle()) / 100.0 * flicker,
-    legs: ((220.0 - from_tenths(now.readings.altitude)) / 120.0).clamp(0.0, 1.0),
+    legs: ((220.0 - now.readings.altitude.units()) / 120.0).clamp(0.0, 1.0),
   }
 }
