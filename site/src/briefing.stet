@@ -15,7 +15,7 @@ pub view Briefing(mission: Mission) {
     <p class="facts">
       "The engine has {mission.restarts.with_noun("restart", "restarts")}."
       if @best is some(best) and best.landed > 0 {
-        " Your best is {best.landed} landed, with {Gauge.fuel.show_whole(best.spare_fuel)} left on average."
+        " Your best is {best.landed} landed, with {Gauge.fuel.show_whole(best.spare_fuel_kg)} left on average."
       }
     </p>
     if @best is some(best) and best.landed > 0 and logbook.best_cards_for(mission) is not none {
@@ -35,7 +35,7 @@ view NextStep(mission: Mission) {
     <button class="small primary" on.click={replay.select(lost.number)}>"Show me one"</button>
   } else {
     <p class="good">
-      "All twenty landed, with {Gauge.fuel.show_whole(replay.attempt.score().spare_fuel)} left on average!"
+      "All twenty landed, with {Gauge.fuel.show_whole(replay.attempt.score().spare_fuel_kg)} left on average!"
     </p>
     if Mission.all.get(Int(mission) + 1) is some(next) {
       <button class="small primary" on.click={arrivals.open_mission(next)}>"Next mission"</button>

@@ -110,7 +110,7 @@ view MapCell(survey: Survey, row: Row, column: Column, is_tab_stop: Bool, on.foc
     match column {
       :value => "{label}"
       :booster(_) => if fate is some(it) { "{mark(it)}" }
-      :score => if row.outcome?.score is some(it) { "{it.landed}/{it.spare_fuel.with_commas()}" }
+      :score => if row.outcome?.score is some(it) { "{it.landed}/{it.spare_fuel_kg.with_commas()}" }
     }
     if is_best { <span class="sr-only">" (best)"</span> }
   </button>

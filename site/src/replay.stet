@@ -4,11 +4,9 @@ import ./logbook
 import ./rules/attempt { Attempt }
 import ./rules/cards { Card }
 import ./rules/diagnosis { diagnose }
-import ./rules/missions { Mission, fleet_size }
 import ./rules/instruments { ticks_per_second }
-
-// The replay runs on for this many ticks, so that the last splash can settle.
-const afterglow = 30
+import ./rules/missions { Mission, fleet_size }
+import ./sky/endings { ticks_to_settle }
 
 pub const speeds = [1, 3, 8]
 
@@ -27,7 +25,7 @@ pub var selected: Int? = none
 pub var playhead = 0.0
 
 pub live tick: Size = @playhead.floor().to_int_clamped(0, @length)
-pub live length = @attempt.end() + afterglow
+pub live length = @attempt.end() + ticks_to_settle
 pub live clock = min(@tick, @attempt.end())
 pub live tally = @attempt.tally_at(@tick)
 pub live is_over = @tick >= @attempt.end()

@@ -9,7 +9,7 @@ import ./wording
 data Entry {
   number: Int,
   wind: F64,
-  fuel: Int,
+  fuel_kg: Int,
   swell: F64,
   result: Text,
   is_down: Bool,
@@ -23,7 +23,7 @@ fn entry_for(booster: Booster, tick: Int) -> Entry {
   Entry {
     number: booster.number,
     wind: booster.descent.wind,
-    fuel: booster.descent.fuel.whole_down(),
+    fuel_kg: booster.descent.fuel.whole_down(),
     swell: booster.descent.swell,
     result: if is_down { fate_of(booster.flight).label } else { "In the air" },
     is_down,
@@ -40,7 +40,7 @@ pub view Roster() {
     column("number", "#"),
     column("result", "Result"),
     column("wind", "Wind", numeric: true),
-    column("fuel", "Fuel", numeric: true),
+    column("fuel_kg", "Fuel", numeric: true),
     column("swell", "Swell", numeric: true),
   ]
   live table = data_table.table(
@@ -56,7 +56,7 @@ pub view Roster() {
       match field {
         "number" => "{entry.number}"
         "wind" => "{wording.wind(entry.wind)}"
-        "fuel" => "{entry.fuel.with_commas()}"
+        "fuel_kg" => "{entry.fuel_kg.with_commas()}"
         "swell" => "{entry.swell.to_fixed(1)}"
         else => <button
           class="plain result"

@@ -86,7 +86,7 @@ pub fn summary(survey: Survey, what: Summary) -> Text {
   match what {
     :all_land_between(from, to) =>
       "All twenty land at every value tried from {from.with_commas()} to {setting.show(card, to)}."
-    :all_land_at(value, score) => "The best is {setting.show(card, value)}: all twenty land, with {Gauge.fuel.show_whole(score.spare_fuel)} left on average."
+    :all_land_at(value, score) => "The best is {setting.show(card, value)}: all twenty land, with {Gauge.fuel.show_whole(score.spare_fuel_kg)} left on average."
     :no_value_suits_all => {
       advice = if setting == :threshold { " Try another gauge." } else { "" }
       "Each lands at some value, but no value lands them all.{advice}"

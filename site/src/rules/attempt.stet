@@ -70,20 +70,22 @@ pub fn Attempt.flying_on(self, card: Size, tick: Size) -> Int {
   @boosters.count(booster => not booster.is_down_at(tick) and booster.flight.at(tick).phase == card)
 }
 
-// `spare_fuel` is the mean that the landed boosters have left, in whole kilograms. It breaks ties.
-pub data Score { landed: Int, spare_fuel: Int }
+// `spare_fuel_kg` is the mean that the landed boosters have left, rounded down. It breaks ties.
+pub data Score { landed: Int, spare_fuel_kg: Int }
 pub Score is Ordered
-pub Score is Json
+
+// This is the name that saved scores have.
+pub Score is Json { spare_fuel_kg as "spare_fuel" }
 
 pub fn Attempt.score(self) -> Score {
   spec fuel = @boosters.sum(it => if is_safe(it) { Int(it.flight.touchdown().fuel) } else { 0 })
   claim result.landed == @boosters.count(is_safe)
-  claim result.spare_fuel == if result.landed == 0 { 0 } else { fuel / (10 * result.landed) }
+  claim result.spare_fuel_kg == if result.landed == 0 { 0 } else { fuel / (10 * result.landed) }
 
   fuel_left = @boosters.filter_map(booster => {
     if booster.flight.has_landed { some(booster.flight.touchdown().fuel) } else { none }
   })
 
   mean = fuel_left.sum() / max(fuel_left.size, 1)
-  Score { landed: fuel_left.size, spare_fuel: mean.whole_down() }
+  Score { landed: fuel_left.size, spare_fuel_kg: mean.whole_down() }
 }

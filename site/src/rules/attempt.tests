@@ -23,12 +23,12 @@ test "each booster is counted once at every tick, either on a card or in the tal
 }
 
 test "an attempt that lands nothing has no fuel to spare" {
-  expect Attempt(:fumes, [coast(touchdown)]).score() == Score { landed: 0, spare_fuel: 0 }
+  expect Attempt(:fumes, [coast(touchdown)]).score() == Score { landed: 0, spare_fuel_kg: 0 }
 }
 
 test "one more landing beats any amount of fuel" {
-  expect Score { landed: 3, spare_fuel: 900 } < Score { landed: 4, spare_fuel: 0 }
-  expect Score { landed: 4, spare_fuel: 0 } < Score { landed: 4, spare_fuel: 1 }
+  expect Score { landed: 3, spare_fuel_kg: 900 } < Score { landed: 4, spare_fuel_kg: 0 }
+  expect Score { landed: 4, spare_fuel_kg: 0 } < Score { landed: 4, spare_fuel_kg: 1 }
 }
 
 test "any plan comes down before the clock runs out" (
@@ -77,9 +77,9 @@ fn solutions_score(mission: Mission) -> Score { Attempt(mission, solution(missio
 // These were recorded, and not worked out by hand. If one changes then so has its mission, and the
 // best scores that people have saved can no longer be compared with new ones.
 test solutions_score {
-  :first_light => Score { landed: 20, spare_fuel: 2351 }
-  :crosswind   => Score { landed: 20, spare_fuel: 2002 }
-  :fumes       => Score { landed: 20, spare_fuel: 314 }
-  :long_way    => Score { landed: 20, spare_fuel: 1877 }
-  :night_storm => Score { landed: 20, spare_fuel: 931 }
+  :first_light => Score { landed: 20, spare_fuel_kg: 2351 }
+  :crosswind   => Score { landed: 20, spare_fuel_kg: 2002 }
+  :fumes       => Score { landed: 20, spare_fuel_kg: 314 }
+  :long_way    => Score { landed: 20, spare_fuel_kg: 1877 }
+  :night_storm => Score { landed: 20, spare_fuel_kg: 931 }
 }

@@ -3,7 +3,8 @@ import ./tenths { Tenths }
 
 pub type Throttle = Int where 0 <= it <= 100
 
-// Fuel is counted in tenths of a kilogram, as its gauge is.
+// Fuel is counted in tenths of a kilogram, as its gauge is. A name that ends in `_kg` holds
+// whole kilograms instead.
 pub type Fuel = Tenths where it >= 0
 pub type Restarts = Int where it >= 0
 

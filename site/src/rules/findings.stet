@@ -66,7 +66,7 @@ spec fn outranks(rows: [Row], present: Int, row: Int, other: Int) -> Bool {
   (a, b) = (rows[row].flown().score, rows[other].flown().score)
   (near, far) = (max(row - present, present - row), max(other - present, present - other))
   if a.landed != b.landed { return a.landed > b.landed }
-  if a.spare_fuel != b.spare_fuel { return a.spare_fuel > b.spare_fuel }
+  if a.spare_fuel_kg != b.spare_fuel_kg { return a.spare_fuel_kg > b.spare_fuel_kg }
   if near != far { near < far } else { row < other }
 }
 

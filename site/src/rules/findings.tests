@@ -4,9 +4,9 @@ import ./survey { Known }
 // Rows with the values 0, 10, 20 and so on. In each, the first boosters are those that land.
 fn rows_of(scores: [(Int, Int)]) -> List<Row> {
   List.filled_by(scores.size, row => {
-    (landed, spare_fuel) = scores[row]
+    (landed, spare_fuel_kg) = scores[row]
     fates = List.filled_by(20, i => if i < landed { Fate.landed } else { Fate.skidded })
-    Row { value: 10 * row, outcome: Outcome { fates, score: Score { landed, spare_fuel } } }
+    Row { value: 10 * row, outcome: Outcome { fates, score: Score { landed, spare_fuel_kg } } }
   })
 }
 
@@ -28,12 +28,12 @@ test "the run of winning values stops at a losing one, though more win beyond it
   rows = rows_of([(20, 9), (19, 9), (20, 1), (20, 2), (20, 3), (19, 9), (20, 7)])
   expect sum_up(rows, each(2, 3, 4), :threshold) == :all_land_between(20, 40)
   expect sum_up(rows, 6, :amount) == :all_land_between(60, 60)
-  expect sum_up(rows, 5, :threshold) == :all_land_at(0, Score { landed: 20, spare_fuel: 9 })
+  expect sum_up(rows, 5, :threshold) == :all_land_at(0, Score { landed: 20, spare_fuel_kg: 9 })
 }
 
 test "an aim that wins has no run, so the best is named" {
   rows = rows_of([(20, 5), (20, 6), (3, 9)])
-  expect sum_up(rows, 0, :aim) == :all_land_at(10, Score { landed: 20, spare_fuel: 6 })
+  expect sum_up(rows, 0, :aim) == :all_land_at(10, Score { landed: 20, spare_fuel_kg: 6 })
 }
 
 test "a booster counts as landing if it does in any row" {

@@ -8,8 +8,8 @@ import ./tenths { Tenths }
 
 pub const fleet_size = 20
 
-// Winds run from `wind` to the left to as much to the right. Fuel loads are in kilograms.
-pub table Mission | title: Str | wind: F64 | swell: F64 | least_fuel: Int | most_fuel: Int
+// Winds run from `wind` to the left to as much to the right.
+pub table Mission | title: Str | wind: F64 | swell: F64 | least_fuel_kg: Int | most_fuel_kg: Int
     | restarts: Restarts {
   first_light | "First light"   | 12.0 | 0.6 | 4800 | 5600 | 3
   crosswind   | "Crosswind"     | 17.0 | 1.2 | 3600 | 6000 | 2
@@ -81,7 +81,7 @@ pub fn Mission.descents(self) -> List<Descent> {
   start = entry(self)
   var rng = random.new(Int(self))
   winds = spread(edit rng, -@wind, @wind)
-  loads = spread(edit rng, F64(@least_fuel), F64(@most_fuel))
+  loads = spread(edit rng, F64(@least_fuel_kg), F64(@most_fuel_kg))
   swells = spread(edit rng, @swell / 3.0, @swell)
   var descents = List<Descent>()
   for i in 0..fleet_size {

@@ -105,5 +105,5 @@ pub fn Progress.save_score(edit self, attempt: Attempt) {
 
 // More landings win, and then more fuel. This doesn't rest on the order of a Score's fields.
 spec fn beats(a: Score, b: Score) -> Bool {
-  a.landed > b.landed or (a.landed == b.landed and a.spare_fuel > b.spare_fuel)
+  a.landed > b.landed or (a.landed == b.landed and a.spare_fuel_kg > b.spare_fuel_kg)
 }

@@ -12,7 +12,7 @@ test "a row is blank until its own plan has been flown in its own mission" {
   known.push(Known(:first_light, survey.cards))
   [row] = survey.rows(known).filter(row => row.outcome is not none) else panic("not just one row")
   outcome = row.outcome else panic("the row is blank")
-  expect row.value == 1300 and outcome.score == Score { landed: 11, spare_fuel: 1977 }
+  expect row.value == 1300 and outcome.score == Score { landed: 11, spare_fuel_kg: 1977 }
   expect outcome.fates[0] == :splashed and outcome.fates[6] == :skidded
 }
 

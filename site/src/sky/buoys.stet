@@ -6,16 +6,14 @@ import ../rules/attempt { Booster }
 import ../rules/tenths { Tenths }
 import ./camera { Point }
 import ./fleet { Scene }
-import ./rocket
 import ./shapes { Pen, disc }
 
-const radius = 11.0
+pub const radius = 11.0
 const least_spacing = 25.0
-const pointer_reach = 26.0
 
 // The buoys are in the order of the touchdowns from left to right, so that their lines don't cross.
 // A narrow canvas has them in two rows.
-fn buoy_of(scene: Scene, booster: Booster) -> Point {
+pub fn buoy_of(scene: Scene, booster: Booster) -> Point {
   boosters = scene.attempt.boosters
   rank = boosters.count(other => order_of(other) < order_of(booster))
   spacing = min((scene.camera.width - 2.0 * radius) / F64(boosters.size), 36.0)
@@ -28,49 +26,6 @@ fn buoy_of(scene: Scene, booster: Booster) -> Point {
 
 fn order_of(booster: Booster) -> (Tenths, Int) {
   (booster.flight.touchdown().offset, booster.number)
-}
-
-// The number of the booster that a click at a point selects. Buoys are drawn over splashes.
-pub fn booster_at(scene: Scene, point: Point) -> Int? {
-  buoy_at(scene, point) else splash_at(scene, point) else booster_near(scene, point)
-}
-
-fn buoy_at(scene: Scene, point: Point) -> Int? {
-  scene.attempt.boosters.first_where(
-    it => it.is_down_at(scene.tick()) and point.distance_to(buoy_of(scene, it)) <= radius
-  )?.number
-}
-
-// Where splashes overlap, it's the one whose middle is nearest.
-fn splash_at(scene: Scene, point: Point) -> Int? {
-  under = scene.attempt.boosters.filter_map(booster => {
-    rings = try scene.rings_of(booster)
-    if rings.contain(point) {
-      some((point.distance_to(rings.middle), booster.number))
-    } else {
-      none
-    }
-  })
-
-  under.min_by(it => it.0)?.1
-}
-
-// The booster whose body, wreck or buoy is nearest, if any is near.
-fn booster_near(scene: Scene, point: Point) -> Int? {
-  nearest = try scene.attempt.boosters.min_by(booster => gap_to(scene, booster, point))
-  if gap_to(scene, nearest, point) <= pointer_reach { nearest.number } else { none }
-}
-
-fn gap_to(scene: Scene, booster: Booster, point: Point) -> F64 {
-  pose = scene.pose_of(booster)
-  is_down = booster.is_down_at(scene.tick())
-  height = if is_down and not booster.flight.has_landed { 0.0 } else { rocket.height * pose.scale }
-  gap = point.distance_to(Point {
-    ..pose.feet,
-    y: point.y.clamp(pose.feet.y - height, pose.feet.y),
-  })
-
-  if is_down { min(gap, point.distance_to(buoy_of(scene, booster))) } else { gap }
 }
 
 pub fn draw(pen: Pen, scene: Scene) {

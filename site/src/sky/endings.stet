@@ -6,6 +6,9 @@ import ./camera { Point }
 import ./rocket { Pose }
 import ./shapes { Pen, disc, glow, scatter }
 
+// The replay runs on for this long after the last touchdown, so that every ending is seen out.
+pub const ticks_to_settle = 30
+
 // A ring is this much as tall as it's wide.
 const ring_flatness = 0.2
 const ring_line = 1.2

@@ -5,11 +5,9 @@ import ../rules/attempt { Attempt, Booster }
 import ../rules/fate { fate_of }
 import ../rules/flight { Flight }
 import ./camera { Camera, Point, mix }
-import ./endings { Rings }
+import ./endings { Rings, ticks_to_settle }
 import ./rocket { Pose }
 import ./shapes { Pen, scatter }
-
-const ticks_to_settle = 30.0
 
 // `playhead` is in ticks.
 pub data Scene { attempt: read Attempt, camera: Camera, playhead: F64, selected: Int? = none }
@@ -77,7 +75,7 @@ fn draw_booster(pen: Pen, scene: Scene, booster: Booster) {
 
 // How far a booster that's down has settled, from 0 to 1.
 fn Scene.age_of(self, booster: Booster) -> F64 {
-  min((@playhead - F64(booster.flight.end())) / ticks_to_settle, 1.0)
+  min((@playhead - F64(booster.flight.end())) / F64(ticks_to_settle), 1.0)
 }
 
 // It's none unless the booster is in the sea by now.

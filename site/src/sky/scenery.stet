@@ -4,6 +4,10 @@ import ../rules/missions { Mission }
 import ./camera { Camera, Point }
 import ./shapes { Pen, disc, glow, line, scatter }
 
+// No altitude is labeled within this many pixels of the top. That leaves room for the score while
+// it's beside the camera's buttons. On a narrow phone it's below them, and a label can touch it.
+const unlabeled_top = 96.0
+
 // `light` is the sun's or the moon's color, and `light_height` is its share of the way up the sky.
 table Hour | zenith: Str | middle: Str | horizon: Str | water: Str | light: Str | light_height: F64
     | stars: Int {
@@ -106,9 +110,7 @@ fn draw_altitudes(pen: Pen, camera: Camera) {
   pen.text_baseline = :middle
   for mark in 1..20 {
     y = camera.project(0.0, F64(mark * step)).y
-
-    // The scoreboard is in the top corner.
-    if y < 96.0 { return }
+    if y < unlabeled_top { return }
     pen.fill_style = "rgb(255 255 255 / 0.6)"
     pen.fill_rect(0, y, 8, 1)
     pen.fill_text("{(mark * step).with_commas()} m", 13, y)

@@ -7,6 +7,7 @@ import ./barge
 import ./buoys
 import ./camera { Camera, Frame, Point, Shot, frame_for }
 import ./fleet { Scene }
+import ./picking
 import ./scenery
 
 // The camera closes most of the gap to its target in this many milliseconds.
@@ -34,7 +35,7 @@ pub view Sky(shot: Shot) {
   }
 
   fn booster_under(event: PointerEvent) -> Int? {
-    buoys.booster_at(scene_of(replay.attempt, @camera), Point { x: event.x, y: event.y })
+    picking.booster_at(scene_of(replay.attempt, @camera), Point { x: event.x, y: event.y })
   }
 
   // To a keyboard, the sky is a slider that steps through the boosters.
