@@ -3,6 +3,21 @@ import ./helpers { open_at_the_end, open_page, text_of }
 
 with test_tabs
 
+test "README.md's example takes First light from 11 landed to 20" {
+  set_time_limit(120s)
+  tab = open_at_the_end()
+  expect text_of(tab, ".scoreboard strong") == "11"
+  tab.click("Show me one")
+  expect text_of(tab, ".debrief h2").starts_with("Booster 1: ")
+  expect tab.is_visible("Card 1 handed over 1.2 s too late")
+  for button in ["Make that change and fly", "Skip to the end"] { tab.click(button) }
+
+  expect tab.value("Card 1 threshold") == "1500" and text_of(tab, ".scoreboard strong") == "15"
+  tab.type("Card 1 threshold", "2400")
+  expect helpers.fly_to_the_end(tab) == "20"
+  expect tab.is_visible("All twenty landed, with 2,002 kg left on average!")
+}
+
 test "nothing runs off the side of a phone, a tablet or a laptop" {
   set_time_limit(120s)
   tab = open_at_the_end()
